@@ -1,0 +1,20 @@
+// The names that callers choose for offices, customers and requests.
+
+const id_bytes = ascii_set_where(c => {
+  c is 'a'..='z' | 'A'..='Z' | '0'..='9' | '-' | '_' | '.' | '@' | '+'
+})
+
+// An id has to work as one part of a path, so it has no slash and can't be "." or "..".
+fn is_id(text: Str) -> Bool {
+  1 <= text.size <= 100 and not text.starts_with(".") and text.skip(0, id_bytes) == text.size
+}
+
+pub type Id = Text where is_id(it), "must be 1 to 100 letters, digits or -_.@+, with no dot first"
+
+test is_id {
+  "pago-pago"       => true
+  "sina@example.ws" => true
+  ""                => false
+  ".."              => false
+  "a/b"             => false
+}

@@ -1,0 +1,32 @@
+// The stored data, and the rules that every change to it has to follow.
+import server/saved_state { Tx }
+import server/store
+import ./access { manager_role }
+import ./calendar { Calendar }
+
+const max_offices = 1_000
+
+pub type State { pub offices: store.Table<Text, Calendar> = store.Table() }
+pub State is store.Tables
+
+pub const database = saved_state.Database<State>.new()
+
+pub State is saved_state.Stored {
+  fn rules(before: State, after: State, edit tx: Tx) {
+    // A new table won't compile until it's listed here.
+    State { offices } = after
+
+    by_manager = offices.all_changes(before.offices, (_, _, _) => tx.role >= manager_role)
+    tx.guard_rule("only a manager changes a calendar", by_manager)
+
+    offices_stay = offices.all_changes(before.offices, (_, _, office) => office is not none)
+    kept_offices = tx.keeps_rule("an office is never removed", offices_stay)
+    proved require kept_offices
+
+    tx.guard_rule(
+      "there are at most 1,000 offices",
+      offices.size() <= max_offices,
+      message: "There are too many offices.",
+    )
+  }
+}

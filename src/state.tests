@@ -1,0 +1,35 @@
+// These break each rule in `State.rules` on purpose, which no route does.
+import ./access { desk_role }
+import ./local_time { UtcOffset, Week }
+
+fn never_open() -> Calendar {
+  Calendar { utc_offset: UtcOffset { minutes: 0 }, hours: Week {} }
+}
+
+// Returns whether the rules let someone with this role make the edit.
+fn is_allowed(role: Int, make_edit: fn(edit State)) -> Bool {
+  var before = State {}
+  before.offices.put("apia", never_open())
+  var after = copy before, tx = saved_state.fake_tx("someone", Moment.epoch(), role)
+  make_edit(edit after)
+  saved_state.run_rules(before, after, edit tx)
+  tx.broken_rule is none
+}
+
+test "only a manager changes a calendar" {
+  expect is_allowed(manager_role, state => state.offices.put("auckland", never_open()))
+  expect not is_allowed(desk_role, state => state.offices.put("auckland", never_open()))
+}
+
+test "an office is never removed" {
+  expect not is_allowed(manager_role, state => state.offices.remove("apia"))
+}
+
+fn add_offices(edit state: State, count: Int) {
+  for number in 0..count { state.offices.put("{number}", never_open()) }
+}
+
+test "there are at most 1,000 offices" {
+  expect is_allowed(manager_role, state => add_offices(edit state, 999))
+  expect not is_allowed(manager_role, state => add_offices(edit state, 1_000))
+}
