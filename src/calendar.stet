@@ -1,5 +1,125 @@
 // When an office or a customer is at work.
 import json { Json }
-import ./local_time { UtcOffset, Week }
+import time
+import ./instants { Instant, Minute }
+import ./local_time { ClockTime, LocalTime, Shift, UtcOffset, Week, Weekday, minutes_per_day }
 
-pub data Calendar is Json { utc_offset: UtcOffset, hours: Week }
+// The clocks change at this instant, as they do for daylight saving.
+pub data OffsetChange { at: Instant, utc_offset: UtcOffset }
+
+// New weekly hours apply from this local date, so that earlier waits keep the hours that they had.
+pub data HoursChange { from: time.Date, hours: Week }
+
+type OffsetChanges = List<OffsetChange>
+  where it.size <= 200, "must have at most 200 changes",
+    every i in 1..it.size { it[i - 1].at.minute() < it[i].at.minute() }, "must be in order"
+
+type HoursChanges = List<HoursChange>
+  where it.size <= 100, "must have at most 100 changes",
+    every i in 1..it.size { it[i - 1].from < it[i].from }, "must be in order"
+
+type Holidays = Set<time.Date> where it.size <= 2_000, "must have at most 2,000 dates"
+
+// `utc_offset` and `hours` apply until their first change.
+pub data Calendar is Json {
+  utc_offset: UtcOffset,
+  offset_changes: OffsetChanges = [],
+  hours: Week,
+  hours_changes: HoursChanges = [],
+  holidays: Holidays = Set(),
+}
+
+// What it means to be open. The code below is proved to agree with this, a run at a time.
+pub spec fn Calendar.is_open_at(self, minute: Int) -> Bool {
+  if Minute.of(minute) is none { return false }
+  clock_change = @offset_changes.last_where(change => change.at.minute() <= minute)
+  offset = clock_change?.utc_offset else @utc_offset
+  local = LocalTime { minutes: minute + offset.minutes }
+  @is_open_on(local.date(), local.weekday(), local.time_of_day())
+}
+
+spec fn Calendar.is_open_on(self, date: time.Date, weekday: Weekday, time_of_day: Int) -> Bool {
+  week = @hours_changes.last_where(change => change.from <= date)?.hours else @hours
+  not @holidays.has(date) and is_covered(week.shifts_on(weekday), time_of_day)
+}
+
+spec fn is_covered(shifts: [Shift], time_of_day: Int) -> Bool {
+  any shift in shifts { shift.opens <= time_of_day < shift.closes }
+}
+
+pub spec fn Calendar.open_count(self, from: Int, until: Int) -> Int {
+  range_list(from, until).count(minute => @is_open_at(minute))
+}
+
+pub type Doors = open | outside_hours | holiday
+
+// Some minutes in a row, within one local day and on one offset, in which nothing opens or closes.
+pub data Run { doors: Doors, starts: LocalTime, minutes: Int } where 1 <= minutes <= minutes_per_day
+
+// Returns the run that starts at `minute`.
+pub fn Calendar.run_at(self, minute: Minute) -> Run {
+  claim every later: Minute {
+    if minute <= later < minute + result.minutes { @is_open_at(later) == (result.doors is :open) }
+  }
+
+  changes_made = @offset_changes.partition_point(change => change.at.minute() <= minute)
+  offset = if changes_made == 0 {
+    @utc_offset
+  } else {
+    @offset_changes[changes_made - 1].utc_offset
+  }
+
+  local = LocalTime { minutes: minute + offset.minutes }
+  (doors, until) = @doors_at(local)
+  var minutes = until - local.time_of_day()
+  if @offset_changes.get(changes_made) is some(next) {
+    minutes = min(minutes, next.at.minute() - minute)
+  }
+
+  Run { doors, starts: local, minutes }
+}
+
+// Also returns a later time of that day, until which they stay so.
+fn Calendar.doors_at(self, local: LocalTime) -> (Doors, ClockTime) {
+  claim local.time_of_day() < result.1
+  claim every later in local.time_of_day()..result.1 {
+    @is_open_on(local.date(), local.weekday(), later) == (result.0 is :open)
+  }
+
+  date = local.date()
+  if @holidays.has(date) { return (:holiday, minutes_per_day) }
+
+  changes_made = @hours_changes.partition_point(change => change.from <= date)
+  week = if changes_made == 0 { @hours } else { @hours_changes[changes_made - 1].hours }
+  doors_in(week.shifts_on(local.weekday()), local.time_of_day())
+}
+
+// The shifts may overlap, and be in any order.
+fn doors_in(shifts: [Shift], now: ClockTime) -> (Doors, ClockTime) {
+  claim if now < minutes_per_day { now < result.1 }
+  claim every later in now..result.1 { is_covered(shifts, later) == (result.0 is :open) }
+
+  var next_opening: ClockTime = minutes_per_day
+  for shift in shifts {
+    if shift.opens <= now < shift.closes { return (:open, shift.closes) }
+    if now < shift.opens { next_opening = min(next_opening, shift.opens) }
+  }
+
+  (:outside_hours, next_opening)
+}
+
+// Counts the working minutes from `from` up to, but not including, `until`.
+pub fn Calendar.working_minutes(self, from: Minute, until: Minute) -> Int {
+  require from <= until
+  claim result == @open_count(from, until)
+
+  var minute = from, total = 0
+  while minute < until {
+    run = @run_at(minute)
+    minutes = min(run.minutes, until - minute)
+    if run.doors is :open { total += minutes }
+    minute += minutes
+  }
+
+  total
+}

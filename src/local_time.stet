@@ -7,6 +7,18 @@ pub const minutes_per_day = 1440
 // A time of day, in minutes after midnight. The last one is the midnight that ends the day.
 pub type ClockTime = Int where 0 <= it <= minutes_per_day
 
+pub type Weekday = monday | tuesday | wednesday | thursday | friday | saturday | sunday
+
+// A minute as a local clock shows it, counted from the start of 1970 on that clock.
+pub data LocalTime { minutes: Int } where 0 <= minutes < 2_932_896 * minutes_per_day
+
+pub fn LocalTime.date(self) -> time.Date { time.Date.from_day_number(@minutes / minutes_per_day) }
+
+pub fn LocalTime.time_of_day(self) -> ClockTime { @minutes % minutes_per_day }
+
+// 1970 began on a Thursday.
+pub fn LocalTime.weekday(self) -> Weekday { Weekday.all[(@minutes / minutes_per_day + 3) % 7] }
+
 fn read_clock_time(text: Str) -> ClockTime? {
   (hour_text, minute_text) = text.cut(':')
   if hour_text.size != 2 or minute_text?.size != 2 { return none }
@@ -69,4 +81,16 @@ pub data Week is Json {
   friday: Shifts = [],
   saturday: Shifts = [],
   sunday: Shifts = [],
+}
+
+pub fn Week.shifts_on(self, weekday: Weekday) -> [Shift] {
+  match weekday {
+    :monday => @monday
+    :tuesday => @tuesday
+    :wednesday => @wednesday
+    :thursday => @thursday
+    :friday => @friday
+    :saturday => @saturday
+    :sunday => @sunday
+  }
 }

@@ -1,5 +1,6 @@
 // These run the real server on a simulated network, disk and clock.
 import server/scenarios { TestClient, anonymous, as_user, kill, start }
+import ./samples { nine_to_five }
 
 with scenarios
 
@@ -16,13 +17,6 @@ fn desk() -> TestClient {
 
 fn manager() -> TestClient {
   as_user("manager").with_header("authorization", "Bearer [REDACTED]")
-}
-
-// A calendar that's open from nine to five, Monday to Friday.
-fn nine_to_five(utc_offset: Str) -> Text {
-  days = ["monday", "tuesday", "wednesday", "thursday", "friday"]
-  hours = days.map(day => "\"{day}\":[\"09:00-17:00\"]").join(",")
-  "\{\"utc_offset\":\"{utc_offset}\",\"hours\":\{{hours}}}"
 }
 
 test "an office's calendar survives a crash, and can be replaced" {
