@@ -32,8 +32,10 @@ test "an office's calendar survives a crash, and can be replaced" {
 
 test "only a manager supplies a calendar" {
   with_server(() => {
-    expect desk().put("/offices/apia", nine_to_five("+13:00")).status() == 403
-    expect anonymous().put("/offices/apia", nine_to_five("+13:00")).status() == 401
+    for path in ["/offices/apia", "/customers/sina"] {
+      expect desk().put(path, nine_to_five("+13:00")).status() == 403
+      expect anonymous().put(path, nine_to_five("+13:00")).status() == 401
+    }
   })
 }
 
@@ -47,5 +49,18 @@ test "a calendar that makes no sense is refused, and the field is named" {
       refused = manager().put("/offices/apia", body)
       expect refused.status() == 400 and refused.text_at("field") == field
     }
+  })
+}
+
+test "a help desk reads calendars, and an office's is apart from a customer's" {
+  with_server(() => {
+    expect manager().put("/offices/apia", nine_to_five("+13:00")).status() == 201
+    holiday = `"holidays":["2027-04-19"],`
+    expect manager().put("/customers/apia", nine_to_five("-11:00", holiday)).status() == 201
+    expect desk().get("/offices").json_at("offices") == `["apia"]`
+    expect desk().get("/offices/apia").text_at("utc_offset") == "+13:00"
+    expect desk().get("/customers/apia").json_at("holidays") == `["2027-04-19"]`
+    expect desk().get("/offices/suva").status() == 404
+    expect desk().get("/customers/sina").status() == 404
   })
 }

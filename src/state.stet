@@ -6,7 +6,11 @@ import ./calendar { Calendar }
 
 const max_offices = 1_000
 
-pub type State { pub offices: store.Table<Text, Calendar> = store.Table() }
+pub type State {
+  pub offices: store.Table<Text, Calendar> = store.Table(),
+  pub customers: store.Table<Text, Calendar> = store.Table(),  // only those whose hours are known
+}
+
 pub State is store.Tables
 
 pub const database = saved_state.Database<State>.new()
@@ -14,9 +18,10 @@ pub const database = saved_state.Database<State>.new()
 pub State is saved_state.Stored {
   fn rules(before: State, after: State, edit tx: Tx) {
     // A new table won't compile until it's listed here.
-    State { offices } = after
+    State { offices, customers } = after
 
     by_manager = offices.all_changes(before.offices, (_, _, _) => tx.role >= manager_role)
+      and customers.all_changes(before.customers, (_, _, _) => tx.role >= manager_role)
     tx.guard_rule("only a manager changes a calendar", by_manager)
 
     offices_stay = offices.all_changes(before.offices, (_, _, office) => office is not none)

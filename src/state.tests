@@ -19,6 +19,7 @@ fn is_allowed(role: Int, make_edit: fn(edit State)) -> Bool {
 test "only a manager changes a calendar" {
   expect is_allowed(manager_role, state => state.offices.put("auckland", never_open()))
   expect not is_allowed(desk_role, state => state.offices.put("auckland", never_open()))
+  expect not is_allowed(desk_role, state => state.customers.put("sina", never_open()))
 }
 
 test "an office is never removed" {
