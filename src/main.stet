@@ -10,9 +10,11 @@ import server/saved_state
 import ./access { Callers, manager_role }
 import ./calendar_routes
 import ./state { database }
+import ./ticket_routes
 
 fn add_routes(edit router: http.Router<Text>) {
   calendar_routes.add_routes(edit router)
+  ticket_routes.add_routes(edit router)
   router.health("/healthz", () => true)
 }
 

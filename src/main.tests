@@ -1,5 +1,6 @@
 // These run the real server on a simulated network, disk and clock.
-import server/scenarios { TestClient, anonymous, as_user, kill, start }
+import json
+import server/scenarios { Reply, TestClient, anonymous, as_user, kill, start }
 import ./samples { nine_to_five }
 
 with scenarios
@@ -62,5 +63,58 @@ test "a help desk reads calendars, and an office's is apart from a customer's" {
     expect desk().get("/customers/apia").json_at("holidays") == `["2027-04-19"]`
     expect desk().get("/offices/suva").status() == 404
     expect desk().get("/customers/sina").status() == 404
+  })
+}
+
+// The scene's clock starts on Monday 2027-03-01, just after 09:00 UTC.
+fn with_offices(scene: fn()) {
+  with_server(() => {
+    for (office, offset) in [("apia", "+13:00"), ("auckland", "+13:00"), ("pago-pago", "-11:00")] {
+      expect manager().put("/offices/{office}", nine_to_five(offset)).status() == 201
+    }
+
+    scene()
+  })
+}
+
+fn open(id: Str, office: Str, at: Str) -> Reply {
+  opening = json.object().put("id", id).put("customer", "sina").put("office", office).put("at", at)
+  desk().post("/requests", opening.finish())
+}
+
+fn post(id: Str, kind: Str, at: Str) -> Reply {
+  desk().post("/requests/{id}/events", json.object().put("kind", kind).put("at", at).finish())
+}
+
+fn hand_off(id: Str, to: Str, at: Str) -> Reply {
+  handoff = json.object().put("kind", "handoff").put("to", to).put("at", at)
+  desk().post("/requests/{id}/events", handoff.finish())
+}
+
+fn refusal(reply: Reply) -> Text { "{reply.status()} {reply.text_at("error")}" }
+
+test "a request is opened once, at a known office, and not in the future" {
+  with_offices(() => {
+    expect refusal(open("1", "suva", "2027-02-22T09:00:00Z")) == "400 unknown_office"
+    expect refusal(open("1", "apia", "2027-03-01T09:06:00Z")) == "400 in_the_future"
+    expect open("1", "apia", "1970-01-01T00:00:00Z").text_at("field") == "at"
+    expect open("a/b", "apia", "2027-02-22T09:00:00Z").text_at("field") == "id"
+    expect open("1", "apia", "2027-03-01T09:04:00Z").status() == 201
+    expect refusal(open("1", "auckland", "2027-02-22T09:00:00Z")) == "409 id_taken"
+  })
+}
+
+test "an event needs a request, a time in that request's life, and for a handoff an office" {
+  with_offices(() => {
+    at = "2027-02-22T09:00:00Z"
+    expect post("1", "reply", at).status() == 404
+    expect open("1", "apia", at).status() == 201
+    expect refusal(post("1", "reply", "2027-02-22T08:59:59Z")) == "409 before_opening"
+    expect refusal(post("1", "reply", "2027-03-02T00:00:00Z")) == "400 in_the_future"
+    expect refusal(hand_off("1", "suva", at)) == "400 unknown_office"
+    expect post("1", "handoff", at).text_at("field") == "to"
+    misplaced = `{"kind":"reply","to":"apia","at":"2027-02-22T09:00:00Z"}`
+    expect desk().post("/requests/1/events", misplaced).text_at("field") == "to"
+    expect hand_off("1", "auckland", at).status() == 201
   })
 }

@@ -3,12 +3,14 @@ import server/saved_state { Tx }
 import server/store
 import ./access { manager_role }
 import ./calendar { Calendar }
+import ./ticket { Ticket }
 
 const max_offices = 1_000
 
 pub type State {
   pub offices: store.Table<Text, Calendar> = store.Table(),
   pub customers: store.Table<Text, Calendar> = store.Table(),  // only those whose hours are known
+  pub tickets: store.Table<Text, Ticket> = store.Table(),
 }
 
 pub State is store.Tables
@@ -18,7 +20,7 @@ pub const database = saved_state.Database<State>.new()
 pub State is saved_state.Stored {
   fn rules(before: State, after: State, edit tx: Tx) {
     // A new table won't compile until it's listed here.
-    State { offices, customers } = after
+    State { offices, customers, tickets } = after
 
     by_manager = offices.all_changes(before.offices, (_, _, _) => tx.role >= manager_role)
       and customers.all_changes(before.customers, (_, _, _) => tx.role >= manager_role)
@@ -27,6 +29,20 @@ pub State is saved_state.Stored {
     offices_stay = offices.all_changes(before.offices, (_, _, office) => office is not none)
     kept_offices = tx.keeps_rule("an office is never removed", offices_stay)
     proved require kept_offices
+
+    offices_exist = tickets.all_changes(before.tickets, (_, _, changed) => {
+      ticket = changed else return true
+      ticket.all_offices(id => offices.has(id))
+    })
+
+    tx.guard_rule("only an office with a calendar holds a request", offices_exist)
+
+    history_stays = tickets.all_changes(before.tickets, (_, old_ticket, new_ticket) => {
+      earlier = old_ticket else return true
+      new_ticket is some(later) and later.continues(earlier)
+    })
+
+    tx.guard_rule("what was posted is never removed or rewritten", history_stays)
 
     tx.guard_rule(
       "there are at most 1,000 offices",

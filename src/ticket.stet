@@ -1,0 +1,71 @@
+// A support request and what has happened to it. The code calls it a ticket, since "request" there
+// means an HTTP request.
+import server/store
+import ./instants { Instant }
+
+pub const max_events = 1_000
+
+pub type Action =
+  | customer_message
+  | reply
+  | acknowledgment  // an automatic one
+  | handoff(to: Text)
+  | closing
+  | reopening
+
+pub data Event { at: Instant, action: Action }
+
+// A ticket begins with the customer's first message, which reached `first_office` at `opened_at`.
+pub type Ticket {
+  pub readonly customer: Text,
+  pub readonly first_office: Text,
+  pub readonly opened_at: Instant,
+  pub readonly events: List<Event> = [],
+}
+  // Events are in the order that they happened, whatever order they were posted in.
+  claim every event in @events { @opened_at.micros <= event.at.micros }
+  claim every i in 1..@events.size { @events[i - 1].at.micros <= @events[i].at.micros }
+
+pub Ticket is store.Row
+
+pub fn Ticket.new(customer: Str, first_office: Str, opened_at: Instant) -> Ticket {
+  Ticket { customer, first_office, opened_at }
+}
+
+pub type Refusal = before_opening | too_many_events
+
+// The last place is kept for a closing, so that a ticket can't be left waiting for ever.
+fn Ticket.has_room_for(self, action: Action) -> Bool {
+  @events.size < if action is :closing { max_events } else { max_events - 1 }
+}
+
+// Puts the event in its place in time, after any that happened at the same instant.
+pub fn Ticket.record(edit self, event: Event) {
+  claim fails == (event.at.micros < @opened_at.micros or not (old self).has_room_for(event.action))
+  claim if fails { identical(self, old self) }
+  claim if succeeds { is_permutation(@events, old @events + [event]) }
+
+  if event.at.micros < @opened_at.micros { fail Refusal.before_opening }
+  if not @has_room_for(event.action) { fail Refusal.too_many_events }
+  position = @events.partition_point(earlier => earlier.at.micros <= event.at.micros)
+  @events.insert(position, event)
+}
+
+// Whether this is `earlier` with nothing changed, apart from events that were added.
+pub fn Ticket.continues(self, earlier: Ticket) -> Bool {
+  var matched = 0
+  for event in @events {
+    if earlier.events.get(matched) == event { matched += 1 }
+  }
+
+  matched == earlier.events.size
+    and @customer == earlier.customer
+    and @first_office == earlier.first_office
+    and @opened_at == earlier.opened_at
+}
+
+// Whether `is_known` is true of each office that has held this.
+pub fn Ticket.all_offices(self, is_known: fn(Str) -> Bool) -> Bool {
+  is_known(@first_office)
+    and @events.all(event => if event.action is :handoff(to) { is_known(to) } else { true })
+}
