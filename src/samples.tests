@@ -1,7 +1,8 @@
-// Calendars and times that the tests share.
+// Calendars, times and tickets that the tests share.
 import json
 import ./calendar { Calendar }
 import ./instants { Instant, Minute }
+import ./ticket { Action, Event, Ticket }
 
 pub fn instant(text: Str) -> Instant { Instant.read(text) else panic("not a time") }
 
@@ -28,3 +29,13 @@ pub const auckland_winter =
   `"offset_changes":[{"at":"2027-04-04T03:00:00+13:00","utc_offset":"+12:00"}],`
 
 pub fn auckland() -> Calendar { read_calendar(nine_to_five("+13:00", auckland_winter)) }
+
+// A ticket of Sina's.
+pub fn history(office: Str, opened_at: Str, events: [(Str, Action)]) -> Ticket {
+  var ticket = Ticket("sina", office, instant(opened_at))
+  for (at, action) in events {
+    ticket.record(Event { at: instant(at), action }) catch _ { panic("an event was refused") }
+  }
+
+  ticket
+}
