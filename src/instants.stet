@@ -40,3 +40,7 @@ pub Instant is FromText {
 
   fn read(text: Str) -> Instant? { Instant.of(try time.parse(text)) }
 }
+
+pub fn current_minute() -> Minute {
+  (Instant.of(Clock.now()) else panic("this machine's clock is in the years 2000 to 9998")).minute()
+}

@@ -1,6 +1,6 @@
 // These run the real server on a simulated network, disk and clock.
 import json
-import server/scenarios { Reply, TestClient, anonymous, as_user, kill, start }
+import server/scenarios { Reply, TestClient, anonymous, as_user, kill, move_clock, start }
 import ./samples { nine_to_five }
 
 with scenarios
@@ -116,5 +116,54 @@ test "an event needs a request, a time in that request's life, and for a handoff
     misplaced = `{"kind":"reply","to":"apia","at":"2027-02-22T09:00:00Z"}`
     expect desk().post("/requests/1/events", misplaced).text_at("field") == "to"
     expect hand_off("1", "auckland", at).status() == 201
+  })
+}
+
+// Sina, in Pago Pago, writes on Thursday afternoon, which is Friday in Apia. Apia hands her on
+// after Pago Pago has closed, and Pago Pago answers on its Friday, which is Apia's Saturday.
+fn post_sinas_request() {
+  expect manager().put("/customers/sina", nine_to_five("-11:00")).status() == 201
+  expect open("1", "apia", "2027-02-18T16:00:00-11:00").status() == 201
+  expect post("1", "reply", "2027-02-19T09:45:00-11:00").status() == 201  // ahead of its handoff
+  expect post("1", "acknowledgment", "2027-02-19T16:00:05+13:00").status() == 201
+  expect hand_off("1", "pago-pago", "2027-02-19T17:30:00+13:00").status() == 201
+  expect post("1", "closing", "2027-02-19T12:00:00-11:00").status() == 201
+}
+
+test "a wait is split by who held the request and whether they were open" {
+  with_offices(() => {
+    post_sinas_request()
+    shown = desk().get("/requests/1")
+    expect shown.text_at("status") == "closed" and shown.text_at("office") == "pago-pago"
+    expect shown.int_at("minutes") == 1200 and shown.int_at("waits.size") == 1
+    expect shown.text_at("waits.0.ending") == "answered"
+    expect shown.int_at("waits.0.minutes") == 1065
+    expect shown.int_at("waits.0.office_working_minutes") == 105
+    expect shown.int_at("waits.0.customer_working_minutes") == 105
+    expect shown.json_at("waits.0.legs.0")
+      == `{"office":"apia","from":"2027-02-19T03:00:00Z","until":"2027-02-19T04:30:00Z","working_minutes":60,"closed_minutes":30}`
+    expect shown.json_at("waits.0.legs.1")
+      == `{"office":"pago-pago","from":"2027-02-19T04:30:00Z","until":"2027-02-19T20:45:00Z","working_minutes":45,"closed_minutes":930}`
+    expect shown.json_at("with_customer")
+      == `[{"from":"2027-02-19T20:45:00Z","until":"2027-02-19T23:00:00Z","status":"answered","minutes":135,"customer_working_minutes":135}]`
+    expect shown.json_at("events.1")
+      == `{"at":"2027-02-19T04:30:00Z","kind":"handoff","to":"pago-pago"}`
+    expect desk().get("/requests/2").status() == 404
+  })
+}
+
+test "a wait grows with the clock, and a calendar that's supplied later applies to all of it" {
+  with_offices(() => {
+    expect open("1", "apia", "2027-03-01T16:00:00+13:00").status() == 201
+    expect desk().get("/requests/1").int_at("waits.0.minutes") == 360
+    expect desk().get("/requests/1").json_at("waits.0.customer_working_minutes") == "null"
+
+    move_clock(12h)
+    expect manager().put("/customers/sina", nine_to_five("-11:00")).status() == 201
+    shown = desk().get("/requests/1")
+    expect shown.text_at("waits.0.ending") == "still_waiting"
+    expect shown.int_at("waits.0.minutes") == 1080
+    expect shown.int_at("waits.0.office_working_minutes") == 120
+    expect shown.int_at("waits.0.customer_working_minutes") == 60  // She wrote on her Sunday.
   })
 }

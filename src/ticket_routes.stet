@@ -1,17 +1,18 @@
-// The routes by which help desks post what happens to a support request.
+// The routes by which help desks post what happens to a support request, and see its waits.
 import error
 import json { Json }
 import server/http { Request, Response, SignedIn }
 import server/verbs { Verbs }
 import ./ids { Id }
-import ./instants { Instant }
+import ./instants { Instant, current_minute }
 import ./state { database, State }
 import ./ticket { Refusal, Ticket }
-import ./ticket_json { EventJson }
+import ./ticket_json { EventJson, TicketJson }
 
 pub fn add_routes(edit router: http.Router<Text>) {
   router.write("POST /requests", open_ticket)
   router.write("POST /requests/:id/events", add_event)
+  router.read("GET /requests/:id", show_ticket)
 }
 
 // How far ahead of this server's clock a help desk's may be.
@@ -61,4 +62,9 @@ fn conflict_for(refusal: Refusal) -> error.Error {
     :before_opening => error.conflict("The request was opened later.", code: "before_opening")
     :too_many_events => error.conflict("The request has too many events.", code: "too_many_events")
   }
+}
+
+fn show_ticket(_: SignedIn<Text>, request: Request, id: Id) -> TicketJson {
+  now = current_minute()
+  database.read(request, state => TicketJson.of(state, id, error.found(state.tickets.get(id)), now))
 }
