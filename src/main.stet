@@ -9,12 +9,14 @@ import server/http
 import server/saved_state
 import ./access { Callers, manager_role }
 import ./calendar_routes
+import ./report_routes
 import ./state { database }
 import ./ticket_routes
 
 fn add_routes(edit router: http.Router<Text>) {
   calendar_routes.add_routes(edit router)
   ticket_routes.add_routes(edit router)
+  report_routes.add_routes(edit router)
   router.health("/healthz", () => true)
 }
 

@@ -167,3 +167,37 @@ test "a wait grows with the clock, and a calendar that's supplied later applies 
     expect shown.int_at("waits.0.customer_working_minutes") == 60  // She wrote on her Sunday.
   })
 }
+
+test "each office is charged its own minutes, and the one that replies has the whole wait" {
+  with_offices(() => {
+    post_sinas_request()
+    totals = manager().get("/reports/totals")
+    expect totals.text_at("offices.0.office") == "apia"
+    expect totals.json_at("offices.0.held")
+      == `{"minutes":90,"working_minutes":60,"closed_minutes":30,"customer_working_minutes":60,"customer_unknown_minutes":0}`
+    expect totals.int_at("offices.0.responses") == 0
+    expect totals.int_at("offices.1.held.minutes") == 0
+    expect totals.int_at("offices.2.held.working_minutes") == 45
+    expect totals.int_at("offices.2.responses") == 1
+    expect totals.int_at("offices.2.response_time.minutes") == 1065
+    expect totals.int_at("offices.2.longest_response_minutes") == 1065
+    expect totals.int_at("with_customer_minutes") == 135
+    expect desk().get("/reports/totals").status() == 403
+  })
+}
+
+test "a period has its own minutes, and the waits that ended in it" {
+  with_offices(() => {
+    post_sinas_request()
+    early = manager().get("/reports/totals?until=2027-02-19T17:00:00%2B13:00")
+    expect early.int_at("offices.0.held.minutes") == 60
+    expect early.int_at("offices.0.still_waiting") == 1 and early.int_at("offices.2.responses") == 0
+
+    late = manager().get("/reports/totals?from=2027-02-19T20:45:00Z")
+    expect late.int_at("offices.2.held.minutes") == 0
+    expect late.int_at("offices.2.response_time.minutes") == 1065
+
+    backward = "/reports/totals?from=2027-02-20T00:00:00Z&until=2027-02-19T00:00:00Z"
+    expect manager().get(backward).text_at("field") == "until"
+  })
+}

@@ -3,19 +3,31 @@ import server/saved_state { Tx }
 import server/store
 import ./access { manager_role }
 import ./calendar { Calendar }
+import ./instants { last_minute }
 import ./ticket { Ticket }
+import ./timeline
 
 const max_offices = 1_000
 
 pub type State {
   pub offices: store.Table<Text, Calendar> = store.Table(),
   pub customers: store.Table<Text, Calendar> = store.Table(),  // only those whose hours are known
-  pub tickets: store.Table<Text, Ticket> = store.Table(),
+  pub tickets: store.Table<Text, Ticket, store.InMemory, TicketIndexes> = store.Table(),
 }
 
 pub State is store.Tables
 
 pub const database = saved_state.Database<State>.new()
+
+// This lets a report skip the tickets that were closed before its period.
+pub data TicketIndexes { life_ends: store.Index<Int> }
+
+TicketIndexes is store.Indexes<Text, Ticket> {
+  fn add_keys(edit self, _id: Text, ticket: Ticket) {
+    stretches = timeline.stretches(ticket, now: last_minute)
+    @life_ends.add(stretches[stretches.size - 1].until)
+  }
+}
 
 pub State is saved_state.Stored {
   fn rules(before: State, after: State, edit tx: Tx) {

@@ -75,9 +75,6 @@ pub type Ending = answered | closed_unanswered | still_waiting
 // A customer's wait for a reply. It has a leg for each turn that an office held it.
 pub data Wait { from: Minute, until: Minute, ending: Ending, legs: List<Stretch> }
 
-// The office that answered or closed it, or still holds it.
-pub fn Wait.last_office(self) -> Str { @legs[@legs.size - 1].standing.office }
-
 pub fn waits(ticket: Ticket, now: Minute) -> List<Wait> {
   // The offices' legs make up the whole wait, and the clock runs from the first of them.
   claim every wait in result { wait.legs.size > 0 and wait.legs[0].from == wait.from }

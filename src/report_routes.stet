@@ -1,0 +1,29 @@
+// The routes for managers' reports.
+import error
+import server/http { Request, Staff }
+import server/verbs { Verbs }
+import ./instants { Instant, current_minute, first_minute, last_minute }
+import ./period { Period }
+import ./state { database }
+import ./totals { Totals }
+
+pub fn add_routes(edit router: http.Router<Text>) {
+  router.read("GET /reports/totals", show_totals)
+}
+
+data PeriodQuery is http.Query { from: Instant?, until: Instant? }
+
+fn PeriodQuery.period(self) -> Period {
+  from = @from?.minute() else first_minute
+  until = @until?.minute() else last_minute
+  if until < from {
+    fail error.with_field(error.bad_request("It's before `from`."), "until")
+  }
+
+  Period { from, until }
+}
+
+fn show_totals(_: Staff<Text>, request: Request, query: PeriodQuery) -> Totals {
+  (period, now) = (query.period(), current_minute())
+  database.read(request, state => Totals.of(state, period, now))
+}

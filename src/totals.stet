@@ -1,0 +1,93 @@
+// The report of response totals by office.
+import json { Json }
+import ./instants { Minute }
+import ./period { Period }
+import ./split { customer_working_minutes, split_by_office }
+import ./state { State }
+import ./timeline { Wait }
+
+// Minutes that customers waited. `working_minutes` and `closed_minutes` go by the calendar of the
+// office that held the request, and add up to `minutes`.
+pub data Tally {
+  minutes: Int = 0,
+  working_minutes: Int = 0,
+  closed_minutes: Int = 0,
+  customer_working_minutes: Int = 0,
+  customer_unknown_minutes: Int = 0,  // waited by customers who have no calendar
+}
+
+fn Tally.add(edit self, state: State, office: Str, customer: Str, from: Minute, until: Minute) {
+  require from <= until
+  claim @minutes == old @minutes + until - from
+  claim state.offices.row(office) is some(calendar)
+    and @working_minutes == old @working_minutes + calendar.open_count(from, until)
+
+  split = split_by_office(state, office, from, until)
+  @minutes += until - from
+  @working_minutes += split.working_minutes
+  @closed_minutes += split.closed_minutes
+  match customer_working_minutes(state, customer, from, until) {
+    some(minutes) => @customer_working_minutes += minutes
+    none => @customer_unknown_minutes += until - from
+  }
+}
+
+pub data OfficeTotals {
+  office: Text,
+  held: Tally = Tally {},           // the period's minutes that belong to this office
+  responses: Int = 0,               // the waits that it answered in the period
+  response_time: Tally = Tally {},  // the whole of those waits, at every office that held them
+  longest_response_minutes: Int = 0,
+  closed_unanswered: Int = 0,
+  still_waiting: Int = 0,  // the waits that it held as the period ended
+}
+
+pub data Totals is Json { offices: List<OfficeTotals>, with_customer_minutes: Int }
+
+pub fn Totals.of(state: State, period: Period, now: Minute) -> Totals {
+  var offices = Map.of(state.offices.all().keys(), id => (id, OfficeTotals { office: id }))
+  var with_customer_minutes = 0
+  period.each_ticket(state, (_, ticket) => {
+    for stretch in timeline.stretches(ticket, now) {
+      part = period.overlap(stretch.from, stretch.until) else continue
+      office = stretch.standing.office
+      if stretch.standing.status is :waiting(_) {
+        offices[office].held.add(state, office, ticket.customer, part.from, part.until)
+      } else {
+        with_customer_minutes += part.until - part.from
+      }
+    }
+
+    for wait in timeline.waits(ticket, now) {
+      count_wait(edit offices, state, period, ticket.customer, wait)
+    }
+  })
+
+  Totals { offices: offices.values(), with_customer_minutes }
+}
+
+fn count_wait(
+  edit offices: Map<Text, OfficeTotals>,
+  state: State,
+  period: Period,
+  customer: Str,
+  wait: Wait,
+) {
+  // This is the last leg of a wait that ended in time, and otherwise the one that was under way.
+  last_leg = wait.legs.last_where(leg => leg.from < period.until) else return
+  edit totals = offices[last_leg.standing.office]
+  ending = if wait.until < period.until { wait.ending } else { :still_waiting }
+  match ending {
+    :still_waiting => totals.still_waiting += 1
+    :closed_unanswered => if period.has(wait.until) { totals.closed_unanswered += 1 }
+    :answered => if period.has(wait.until) { totals.add_response(state, customer, wait) }
+  }
+}
+
+fn OfficeTotals.add_response(edit self, state: State, customer: Str, wait: Wait) {
+  @responses += 1
+  @longest_response_minutes = max(@longest_response_minutes, wait.until - wait.from)
+  for leg in wait.legs {
+    @response_time.add(state, leg.standing.office, customer, leg.from, leg.until)
+  }
+}
