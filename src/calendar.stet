@@ -123,3 +123,18 @@ pub fn Calendar.working_minutes(self, from: Minute, until: Minute) -> Int {
 
   total
 }
+
+// Returns the first working minute from `from` up to `until`, if there is one.
+pub fn Calendar.next_opening(self, from: Minute, until: Minute) -> Minute? {
+  claim if result is some(opening) { from <= opening < until and @is_open_at(opening) }
+  claim every minute in from..(result else until) { not @is_open_at(minute) }
+
+  var minute = from
+  while minute < until {
+    run = @run_at(minute)
+    if run.doors is :open { return minute }
+    minute += min(run.minutes, until - minute)
+  }
+
+  none
+}

@@ -66,3 +66,10 @@ test "changes have to be in order" {
     expect json.decode<Calendar>(nine_to_five("+13:00", changes)) fails json.Error { .. }
   }
 }
+
+test "the next opening is after the weekend and the clock change" {
+  (friday, end) = (minute("2027-04-02T17:00:00+13:00"), minute("2027-05-01T00:00:00Z"))
+  monday = minute("2027-04-05T09:00:00+12:00")
+  expect auckland().next_opening(friday, end) == monday
+  expect auckland().next_opening(friday, monday) is none
+}

@@ -19,6 +19,10 @@ pub fn LocalTime.time_of_day(self) -> ClockTime { @minutes % minutes_per_day }
 // 1970 began on a Thursday.
 pub fn LocalTime.weekday(self) -> Weekday { Weekday.all[(@minutes / minutes_per_day + 3) % 7] }
 
+pub LocalTime is Shown {
+  fn text(self) -> Text { "{@date()} {clock_text(@time_of_day())}" }
+}
+
 fn read_clock_time(text: Str) -> ClockTime? {
   (hour_text, minute_text) = text.cut(':')
   if hour_text.size != 2 or minute_text?.size != 2 { return none }

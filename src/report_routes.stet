@@ -2,6 +2,7 @@
 import error
 import server/http { Request, Staff }
 import server/verbs { Verbs }
+import ./handoffs { ClosedHandoffs }
 import ./instants { Instant, current_minute, first_minute, last_minute }
 import ./period { Period }
 import ./state { database }
@@ -9,6 +10,7 @@ import ./totals { Totals }
 
 pub fn add_routes(edit router: http.Router<Text>) {
   router.read("GET /reports/totals", show_totals)
+  router.read("GET /reports/closed-handoffs", show_closed_handoffs)
 }
 
 data PeriodQuery is http.Query { from: Instant?, until: Instant? }
@@ -26,4 +28,17 @@ fn PeriodQuery.period(self) -> Period {
 fn show_totals(_: Staff<Text>, request: Request, query: PeriodQuery) -> Totals {
   (period, now) = (query.period(), current_minute())
   database.read(request, state => Totals.of(state, period, now))
+}
+
+type PageSize = Int where 1 <= it <= 1_000
+data PageQuery is http.Query { skip: Size = 0, limit: PageSize = 100 }
+
+fn show_closed_handoffs(
+  _: Staff<Text>,
+  request: Request,
+  query: PeriodQuery,
+  page: PageQuery,
+) -> ClosedHandoffs {
+  period = query.period()
+  database.read(request, state => ClosedHandoffs.of(state, period, page.skip, page.limit))
 }
