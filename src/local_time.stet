@@ -3,11 +3,15 @@ import json { Json }
 import time
 
 pub const minutes_per_day = 1440
+pub const hours_per_week = 168
 
 // A time of day, in minutes after midnight. The last one is the midnight that ends the day.
 pub type ClockTime = Int where 0 <= it <= minutes_per_day
 
 pub type Weekday = monday | tuesday | wednesday | thursday | friday | saturday | sunday
+
+// An hour of the week, counted from the start of Monday.
+pub type WeekHour = Int where 0 <= it < hours_per_week
 
 // A minute as a local clock shows it, counted from the start of 1970 on that clock.
 pub data LocalTime { minutes: Int } where 0 <= minutes < 2_932_896 * minutes_per_day
@@ -18,6 +22,8 @@ pub fn LocalTime.time_of_day(self) -> ClockTime { @minutes % minutes_per_day }
 
 // 1970 began on a Thursday.
 pub fn LocalTime.weekday(self) -> Weekday { Weekday.all[(@minutes / minutes_per_day + 3) % 7] }
+
+pub fn LocalTime.minute_of_week(self) -> Int { Int(@weekday()) * minutes_per_day + @time_of_day() }
 
 pub LocalTime is Shown {
   fn text(self) -> Text { "{@date()} {clock_text(@time_of_day())}" }

@@ -230,3 +230,19 @@ test "handoffs to a closed office are listed, with why it was closed and when it
     expect desk().get("/reports/closed-handoffs").status() == 403
   })
 }
+
+test "a manager is told the opening hour that would help most" {
+  with_offices(() => {
+    expect manager().get("/reports/opening-hour").body == `{"best":null,"by_office":[]}`
+    post_sinas_request()
+
+    // Pago Pago needed 45 minutes, so the half hour that was left of 17:00-18:00 wouldn't do.
+    advice = manager().get("/reports/opening-hour")
+    expect advice.json_at("best")
+      == `{"office":"pago-pago","weekday":"thursday","hours":"18:00-19:00","minutes_saved":900,"waits_shortened":1}`
+    expect advice.int_at("by_office.size") == 1
+    expect manager().get("/reports/opening-hour?from=2027-02-20T00:00:00Z").json_at("best")
+      == "null"
+    expect desk().get("/reports/opening-hour").status() == 403
+  })
+}

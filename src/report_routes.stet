@@ -4,6 +4,7 @@ import server/http { Request, Staff }
 import server/verbs { Verbs }
 import ./handoffs { ClosedHandoffs }
 import ./instants { Instant, current_minute, first_minute, last_minute }
+import ./opening_hour { Advice }
 import ./period { Period }
 import ./state { database }
 import ./totals { Totals }
@@ -11,6 +12,7 @@ import ./totals { Totals }
 pub fn add_routes(edit router: http.Router<Text>) {
   router.read("GET /reports/totals", show_totals)
   router.read("GET /reports/closed-handoffs", show_closed_handoffs)
+  router.read("GET /reports/opening-hour", show_opening_hour)
 }
 
 data PeriodQuery is http.Query { from: Instant?, until: Instant? }
@@ -41,4 +43,9 @@ fn show_closed_handoffs(
 ) -> ClosedHandoffs {
   period = query.period()
   database.read(request, state => ClosedHandoffs.of(state, period, page.skip, page.limit))
+}
+
+fn show_opening_hour(_: Staff<Text>, request: Request, query: PeriodQuery) -> Advice {
+  (period, now) = (query.period(), current_minute())
+  database.read(request, state => Advice.of(state, period, now))
 }

@@ -1,0 +1,96 @@
+// The report of the opening hour that would help most.
+import json { Json }
+import ./calendar { Calendar }
+import ./instants { Minute }
+import ./local_time { Shift, WeekHour, Weekday, hours_per_week }
+import ./period { Period }
+import ./replay { Job }
+import ./split { with_office }
+import ./state { State }
+import ./timeline { Wait }
+
+// `weekday` and `hours` are on the office's own clock, as a manager would add them to its calendar.
+pub data Suggestion {
+  office: Text,
+  weekday: Weekday,
+  hours: Shift,
+  minutes_saved: Int,
+  waits_shortened: Int,
+}
+
+// `by_office` has each office's best hour, if any would help, with the most helpful first.
+pub data Advice { best: Suggestion?, by_office: List<Suggestion> }
+Advice is Json { writes_null = true }
+
+data Gain { minutes_saved: Int = 0, waits_shortened: Int = 0 }
+
+// By office, and then by hour of the week.
+type Gains = Map<Text, [Gain; hours_per_week]>
+
+// This goes by the waits that were answered in the period. For the others, nobody knows how much
+// work a reply would have taken.
+pub fn Advice.of(state: State, period: Period, now: Minute) -> Advice {
+  var gains = Gains()
+  period.each_ticket(state, (_, ticket) => {
+    for wait in timeline.waits(ticket, now) {
+      if wait.ending is :answered and period.has(wait.until) { add_gains(edit gains, state, wait) }
+    }
+  })
+
+  var by_office = gains.filter_map((office, hours) => best_hour(office, hours))
+  by_office.sort_by(suggestion => (-suggestion.minutes_saved, suggestion.office[..]))
+  Advice { best: by_office.first(), by_office }
+}
+
+fn add_gains(edit gains: Gains, state: State, wait: Wait) {
+  jobs = wait.legs.map(leg => Job.of(state, leg))
+  for office, hours in hours_worth_trying(state, jobs) {
+    edit office_gains = gains.get_or_insert_by(office, () => [Gain {}; hours_per_week])
+    for hour in hours {
+      saved = replay.minutes_saved(state, jobs, office, hour)
+      office_gains[hour].minutes_saved += saved
+      if saved > 0 { office_gains[hour].waits_shortened += 1 }
+    }
+  }
+}
+
+// An hour can only shorten a wait if, at that hour, the ticket lay in an office that was closed.
+fn hours_worth_trying(state: State, jobs: [Job]) -> Map<Text, Set<WeekHour>> {
+  var found = Map<Text, Set<WeekHour>>()
+  for job in jobs {
+    if job.work == job.until - job.from { continue }
+    edit hours = found.get_or_insert(job.office, Set())
+    with_office(state, job.office, calendar => add_closed_hours(edit hours, calendar, job))
+  }
+
+  found
+}
+
+fn add_closed_hours(edit hours: Set<WeekHour>, calendar: Calendar, job: Job) {
+  var minute = job.from
+  while minute < job.until {
+    run = calendar.run_at(minute)
+    minutes = min(run.minutes, job.until - minute)
+    if run.doors is :outside_hours {
+      first = run.starts.minute_of_week()
+      for hour in first / 60..=(first + minutes - 1) / 60 { hours.add(hour) }
+    }
+
+    minute += minutes
+  }
+}
+
+// Of hours that help equally, this picks the first in the week.
+fn best_hour(office: Str, gains: [Gain; hours_per_week]) -> Suggestion? {
+  claim every gain in gains { gain.minutes_saved <= (result?.minutes_saved else 0) }
+  claim if result is some(best) {
+    best.minutes_saved > 0
+      and best.minutes_saved == gains[Int(best.weekday) * 24 + best.hours.opens / 60].minutes_saved
+  }
+
+  hour = try gains.find_min_by(gain => -gain.minutes_saved)
+  Gain { minutes_saved, waits_shortened } = gains[hour]
+  if minutes_saved <= 0 { return none }
+  hours = Shift { opens: hour % 24 * 60, closes: (hour % 24 + 1) * 60 }
+  Suggestion { office, weekday: Weekday.all[hour / 24], hours, minutes_saved, waits_shortened }
+}

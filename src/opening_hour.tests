@@ -1,0 +1,56 @@
+import ./instants { first_minute, last_minute }
+import ./samples { apia, auckland, history, nine_to_five, pago_pago, read_calendar }
+import ./ticket { Ticket }
+
+fn state_with(tickets: [Ticket]) -> State {
+  var state = State {}
+  state.offices.put("apia", apia())
+  state.offices.put("auckland", auckland())
+  state.offices.put("pago-pago", pago_pago())
+  for number, ticket in tickets { state.tickets.put("{number}", ticket) }
+  state
+}
+
+fn advice(state: State) -> List<Text> {
+  all_time = Period { from: first_minute, until: last_minute }
+  Advice.of(state, all_time, samples.minute("2027-03-01T00:00:00Z")).by_office.map(it => {
+    "{it.office} {it.weekday.name} {it.hours}: {it.minutes_saved} in {it.waits_shortened}"
+  })
+}
+
+// Half an hour's work, which came ten minutes before the weekend.
+fn late_on_friday() -> Ticket {
+  history("apia", "2027-02-19T16:50:00+13:00", [("2027-02-22T09:20:00+13:00", :reply)])
+}
+
+test "an hour that saves a weekend beats one that more waits pass through" {
+  early = history("apia", "2027-02-22T08:00:00+13:00", [("2027-02-22T09:05:00+13:00", :reply)])
+  expect advice(state_with([late_on_friday(), early, early]))
+    == ["apia friday 17:00-18:00: 3840 in 1"]
+}
+
+test "an earlier handoff is no help if the next office is closed anyway" {
+  // Apia's Monday morning is Sunday morning in Pago Pago.
+  ticket = history("apia", "2027-02-22T07:00:00+13:00", [
+    ("2027-02-22T09:10:00+13:00", :handoff("pago-pago")),
+    ("2027-02-22T09:00:00-11:00", :reply),
+  ])
+
+  expect advice(state_with([ticket])) == ["pago-pago sunday 09:00-10:00: 1430 in 1"]
+}
+
+test "the extra hour isn't worked on a holiday" {
+  ticket = history("apia", "2027-02-22T10:00:00+13:00", [("2027-02-23T09:00:00+13:00", :reply)])
+  var state = state_with([ticket])
+  state.offices.put("apia", read_calendar(nine_to_five("+13:00", `"holidays":["2027-02-22"],`)))
+  expect advice(state) == ["apia tuesday 00:00-01:00: 540 in 1"]
+}
+
+test "no hour is suggested without an answered wait that ran into closed time" {
+  opened_at = "2027-02-19T10:00:00+13:00"
+  expect advice(state_with([
+    history("apia", opened_at, [("2027-02-19T11:00:00+13:00", :reply)]),
+    history("apia", opened_at, [("2027-02-22T11:00:00+13:00", :closing)]),
+    history("apia", opened_at, [("2027-02-22T11:00:00+13:00", :acknowledgment)]),
+  ])).is_empty()
+}

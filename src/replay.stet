@@ -1,0 +1,66 @@
+// Replays an answered wait as if one office had been open for one more hour each week.
+//
+// Each office needs as many working minutes as it really took, starting from when the replay hands
+// it the ticket, and acts in the next one. An office that acted outside its hours would have done
+// so again, so no step comes later than it really did.
+import ./calendar { Calendar }
+import ./instants { Minute }
+import ./local_time { WeekHour }
+import ./split { split_by_office, with_office }
+import ./state { State }
+import ./timeline { Stretch }
+
+// A leg of a wait, with the working minutes that its office took.
+pub data Job { office: Str, from: Minute, until: Minute, work: Int }
+
+pub fn Job.of(state: State, leg: Stretch) -> Job {
+  work = split_by_office(state, leg.standing.office, leg.from, leg.until).working_minutes
+  Job { office: leg.standing.office, from: leg.from, until: leg.until, work }
+}
+
+// Returns how much sooner the last of a wait's jobs ends if `office` also opens at `hour`.
+pub fn minutes_saved(state: State, jobs: [Job], office: Str, hour: WeekHour) -> Int {
+  // Opening for longer never keeps a customer waiting longer.
+  claim result >= 0
+
+  var lead = 0
+  for job in jobs {
+    extra: WeekHour? = if job.office == office { hour } else { none }
+    if lead == 0 and extra is none { continue }
+    end = with_office(state, job.office, calendar => job.end(calendar, extra, job.from - lead))
+    lead = job.until - end
+  }
+
+  lead
+}
+
+fn Job.end(self, calendar: Calendar, extra: WeekHour?, start: Minute) -> Minute {
+  claim result <= @until
+
+  var minute = start, work_left = @work
+  while minute < @until {
+    (is_open, run_minutes) = run_with(calendar, extra, minute)
+    minutes = min(run_minutes, @until - minute)
+    if is_open {
+      if work_left < minutes { return minute + work_left }
+      work_left -= minutes
+    }
+
+    minute += minutes
+  }
+
+  @until
+}
+
+// Returns whether the office would be open at `minute`, and for how many minutes it stays so. The
+// extra hour is part of the ordinary week, so it isn't worked on a holiday.
+fn run_with(calendar: Calendar, extra: WeekHour?, minute: Minute) -> (Bool, Int) {
+  run = calendar.run_at(minute)
+  if run.doors is :outside_hours and extra is some(hour) {
+    starts_in = hour * 60 - run.starts.minute_of_week()
+    if starts_in > 0 { return (false, min(run.minutes, starts_in)) }
+    if starts_in > -60 { return (true, min(run.minutes, starts_in + 60)) }
+  }
+
+  (run.doors is :open, run.minutes)
+}
