@@ -1,0 +1,141 @@
+// Compares each report with the model in model.tests, on random worlds.
+import random
+import ./model { Life, ModelWait, Tick, office_ids, origin, world_minutes }
+import ./state { State }
+import ./ticket { Event, Ticket }
+import ./totals { OfficeTotals, Tally }
+
+// The same calendars and requests, for the program and for the model. The report is about the
+// minutes from `from` up to `until`.
+type World {
+  state: State = State {},
+  offices: Map<Text, List<Tick>> = Map(),
+  customer: List<Tick>? = none,
+  lives: List<Life> = [],
+  from: Int = 0,
+  until: Int = world_minutes,
+}
+
+const now = origin + world_minutes
+
+fn World.random(seed: u64) -> World {
+  var rng = random.new(seed), world = World {}
+  for id in office_ids {
+    calendar = model.random_calendar(edit rng)
+    world.offices[id] = model.ticks(calendar)
+    world.state.offices.put(id, calendar)
+  }
+
+  if rng.below(4) > 0 {
+    calendar = model.random_calendar(edit rng)
+    world.customer = model.ticks(calendar)
+    world.state.customers.put("sina", calendar)
+  }
+
+  for number in 0..4 {
+    story = model.random_story(edit rng)
+    var ticket = Ticket("sina", story.office, Instant.start_of(origin + story.opened))
+    for (minute, action) in story.events {
+      ticket.record(Event { at: Instant.start_of(origin + minute), action })
+    }
+
+    world.state.tickets.put("{number}", ticket)
+    world.lives.push(model.live(story))
+  }
+
+  if rng.below(2) == 0 {
+    world.from = model.random_minute(edit rng, world_minutes / 2)
+    world.until = world_minutes - model.random_minute(edit rng, world_minutes / 2)
+  }
+
+  world
+}
+
+fn World.period(self) -> Period { Period { from: origin + @from, until: origin + @until } }
+
+fn World.has(self, minute: Int) -> Bool { @from <= minute < @until }
+
+fn World.waits(self) -> List<ModelWait> { @lives.flat_map(life => life.waits) }
+
+fn World.count_minute(self, edit tally: Tally, office: Str, minute: Int) {
+  tally.minutes += 1
+  if @offices[office][minute].is_open {
+    tally.working_minutes += 1
+  } else {
+    tally.closed_minutes += 1
+  }
+
+  match @customer {
+    some(ticks) => if ticks[minute].is_open { tally.customer_working_minutes += 1 }
+    none => tally.customer_unknown_minutes += 1
+  }
+}
+
+fn World.totals_for(self, office: Str) -> OfficeTotals {
+  var totals = OfficeTotals { office }
+  for wait in @waits() {
+    for index, holder in wait.holders {
+      minute = wait.from + index
+      if holder == office and @has(minute) { @count_minute(edit totals.held, office, minute) }
+      if holder == office and minute == @until - 1 { totals.still_waiting += 1 }
+    }
+
+    if wait.turns.last()?.1 != office or not @has(wait.until()) { continue }
+    if wait.ended_by is some(:closing) { totals.closed_unanswered += 1 }
+    if wait.ended_by is some(:reply) {
+      totals.responses += 1
+      totals.longest_response_minutes = max(totals.longest_response_minutes, wait.holders.size)
+      for index, holder in wait.holders {
+        @count_minute(edit totals.response_time, holder, wait.from + index)
+      }
+    }
+  }
+
+  totals
+}
+
+test "the totals agree with counting each minute" (seed: u64) {
+  world = World.random(seed)
+  totals = Totals.of(world.state, world.period(), now)
+  expect totals.offices == office_ids.map(office => world.totals_for(office))
+  expect totals.with_customer_minutes
+    == world.lives.sum(life => life.customer_minutes.count(minute => world.has(minute)))
+}
+
+test "the closed handoffs agree with looking at each handoff" (seed: u64) {
+  world = World.random(seed)
+  expected = world.lives
+    .flat_map(life => life.handoffs)
+    .filter(((minute, to)) => world.has(minute) and not world.offices[to][minute].is_open)
+    .sorted_by(((minute, _)) => minute)
+
+  listed = ClosedHandoffs.of(world.state, world.period(), skip: 0, limit: 100).handoffs
+  expect listed.map(handoff => (handoff.at.minute() - origin, handoff.to)) == expected
+}
+
+// The hour of the week, the minutes saved and the waits shortened.
+fn World.best_hour(self, office: Str) -> (Int, Int, Int)? {
+  answered = @waits().filter(wait => wait.ended_by is some(:reply) and @has(wait.until()))
+  var best: (Int, Int, Int)? = none
+  for hour in 0..168 {
+    saved = answered.map(wait => wait.until() - model.answered_with(@offices, wait, office, hour))
+    if saved.sum() > (best?.1 else 0) { best = (hour, saved.sum(), saved.count(it => it > 0)) }
+  }
+
+  best
+}
+
+test "the opening hour agrees with trying every hour at every office" (seed: u64) {
+  set_time_limit(120s)
+  world = World.random(seed)
+  advice = Advice.of(world.state, world.period(), now)
+  for office in office_ids {
+    suggested = advice.by_office.first_where(it => it.office == office).map(it => {
+      (Int(it.weekday) * 24 + it.hours.opens / 60, it.minutes_saved, it.waits_shortened)
+    })
+
+    expect suggested == world.best_hour(office)
+  }
+
+  expect advice.best == advice.by_office.min_by(it => (-it.minutes_saved, it.office[..]))
+}
