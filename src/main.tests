@@ -1,5 +1,8 @@
 // These run the real server on a simulated network, disk and clock.
 import json
+import tasks
+import server/access_test { Customer }
+import server/request_search
 import server/scenarios { Reply, TestClient, anonymous, as_user, kill, move_clock, start }
 import ./samples { nine_to_five }
 
@@ -245,4 +248,92 @@ test "a manager is told the opening hour that would help most" {
       == "null"
     expect desk().get("/reports/opening-hour").status() == 403
   })
+}
+
+test "when two desks open the same request at once, only one succeeds" {
+  with_offices(() => {
+    statuses = simulate(only: [], () => tasks.map_index(2, i => {
+      open("1", ["apia", "auckland"][i], "2027-02-22T09:00:00Z").status()
+    }))
+
+    expect statuses.has(201) and statuses.has(409)
+    expect desk().get("/requests/1").text_at("office")
+      == if statuses[0] == 201 { "apia" } else { "auckland" }
+  })
+}
+
+// One of three events that make a wait of two hours, the second of them in Auckland.
+fn post_part(part: Int) -> Reply {
+  body = [
+    `{"kind":"acknowledgment","at":"2027-02-22T09:01:00+13:00"}`,
+    `{"kind":"handoff","to":"auckland","at":"2027-02-22T10:00:00+13:00"}`,
+    `{"kind":"reply","at":"2027-02-22T11:00:00+13:00"}`,
+  ][part]
+
+  desk().with_header("idempotency-key", "part-{part}").post("/requests/1/events", body)
+}
+
+fn expect_each_part_once() {
+  shown = desk().get("/requests/1")
+  expect shown.int_at("events.size") == 3 and shown.int_at("waits.0.minutes") == 120
+  expect shown.int_at("waits.0.legs.1.working_minutes") == 60
+}
+
+test "events that are posted at once are all kept, and give the same wait in any order" {
+  with_offices(() => {
+    expect open("1", "apia", "2027-02-22T09:00:00+13:00").status() == 201
+    statuses = simulate(only: [], () => tasks.map_index(3, part => post_part(part).status()))
+    expect statuses == [201, 201, 201]
+    expect_each_part_once()
+  })
+}
+
+test "whatever fails, an accepted event is kept, and a retry doesn't record it twice" {
+  with_offices(() => {
+    expect open("1", "apia", "2027-02-22T09:00:00+13:00").status() == 201
+    replies = simulate(() => tasks.map_index(3, part => post_part(part)))
+    saved = desk().get("/requests/1").json_at("events")
+    for reply in replies {
+      if reply.end is :status(201) { expect saved.contains(reply.body) }
+    }
+
+    for part in 0..3 { expect post_part(part).status() == 201 }
+    expect_each_part_once()
+  })
+}
+
+test "a stranger sees nothing" {
+  with_offices(() => {
+    post_sinas_request()
+    for stranger in [anonymous(), anonymous().with_header("authorization", "Bearer a-guess")] {
+      for path in [
+        "/offices",
+        "/offices/apia",
+        "/customers/sina",
+        "/requests/1",
+        "/reports/totals",
+        "/reports/closed-handoffs",
+        "/reports/opening-hour",
+      ] {
+        expect stranger.get(path).status() == 401
+      }
+
+      expect stranger.post("/requests", "\{}").status() == 401
+      expect stranger.post("/requests/1/events", "\{}").status() == 401
+    }
+  })
+}
+
+// Everyone works for one company, so the search's "customers" share their people and their data.
+fn set_up_search(name: Str) -> Customer {
+  _ = manager().put("/offices/{name}", nine_to_five("+13:00"))
+  _ = manager().put("/customers/sina", nine_to_five("-11:00"))
+  _ = open(name, name, "2027-02-19T16:00:00+13:00")
+  _ = hand_off(name, name, "2027-02-19T18:00:00+13:00")
+  _ = post(name, "reply", "2027-02-22T10:00:00+13:00")
+  Customer { people: [manager(), desk()] }
+}
+
+test "no sequence of requests breaks a rule or gets a 500" (seed: request_search.Seed) {
+  request_search.run(with_server, seed, set_up_search)
 }
