@@ -205,6 +205,20 @@ test "a period has its own minutes, and the waits that ended in it" {
   })
 }
 
+test "a closing on the edge between two periods belongs to the later one" {
+  with_offices(() => {
+    edge = "2027-02-22T00:00:00Z"
+    expect open("1", "apia", "2027-02-21T23:00:00Z").status() == 201
+    expect post("1", "closing", edge).status() == 201
+    early = manager().get("/reports/totals?until={edge}")
+    expect early.int_at("offices.0.still_waiting") == 1
+    expect early.int_at("offices.0.closed_unanswered") == 0
+    late = manager().get("/reports/totals?from={edge}")
+    expect late.int_at("offices.0.still_waiting") == 0
+    expect late.int_at("offices.0.closed_unanswered") == 1
+  })
+}
+
 test "handoffs to a closed office are listed, with why it was closed and when it opens" {
   with_offices(() => {
     post_sinas_request()
