@@ -1,0 +1,104 @@
+// Sends the built server the largest calendars and the longest history that it allows, kills it,
+// and asks the restarted server for each report.
+import exec
+import json
+import settings
+import time
+import web
+
+const token = "the-manager-token"
+const office_ids: List<Text> = ["apia", "auckland", "pago-pago"]
+const day = 24h
+
+fn start() -> exec.Child {
+  program = settings.program("PROGRAM") else panic("PROGRAM isn't set")
+  options = exec.Start {
+    output: :pipe,
+    env: [
+      exec.Variable { name: "DESK_TOKENS", value: "desk:the-help-desk-token" },
+      exec.Variable { name: "MANAGER_TOKENS", value: "manager:{token}" },
+    ],
+    overrides: exec.any_environment(),
+  }
+
+  :started(server) = exec.start(program, options) else panic("the server didn't start")
+  if Exec.stream(server, :output)?.next() is none { panic("the server didn't start") }
+  server
+}
+
+// Midnight in UTC, that many days after 2020-01-01.
+fn days_in(days: Int) -> Moment { Moment.from_seconds(1_577_836_800) + day * days }
+
+fn list_of(count: Int, item: fn(Int) -> Text) -> Text {
+  "[{List.filled_by(count, item).join(",")}]"
+}
+
+// It's open for the first half hour of every three hours, on either offset. Its holidays all come
+// after the request.
+fn largest_calendar() -> Text {
+  shifts = list_of(8, i => "\"{(i * 3).zero_pad(2)}:00-{(i * 3).zero_pad(2)}:30\"")
+  days = ["monday", "tuesday", "wednesday", "thursday", "friday", "saturday", "sunday"]
+  week = "\{" + days.map(name => "\"{name}\":{shifts}").join(",") + "}"
+  offsets = list_of(200, i => {
+    offset = if i % 2 == 0 { "-12:00" } else { "+12:00" }
+    json.object().put("at", days_in(i * 5)).put("utc_offset", offset).finish()
+  })
+
+  hours = list_of(100, i => "\{\"from\":\"{time.date(days_in(i * 10))}\",\"hours\":{week}}")
+  holidays = list_of(2_000, i => "\"{time.date(days_in(1_100 + i))}\"")
+  "\{\"utc_offset\":\"+12:00\",\"offset_changes\":{offsets},\"hours\":{week},"
+    + "\"hours_changes\":{hours},\"holidays\":{holidays}}"
+}
+
+fn send(api: web.Client, method: Str, path: Url, body: Str) {
+  _ = api.request(path, web.Request { method, body: :bytes("application/json", body) })
+}
+
+// A request that changes hands each day, at an hour when every office is closed.
+fn post_longest_history(api: web.Client) {
+  opening = json.object().put("id", "1").put("customer", "sina").put("office", "apia")
+  send(api, "POST", "/requests", opening.put("at", days_in(0) + 1h).finish())
+  for number in 1..=1_000 {
+    var event = json.object().put("at", days_in(number) + 1h)
+    event = match number {
+      999 => event.put("kind", "reply")
+      1_000 => event.put("kind", "closing")
+      else => event.put("kind", "handoff").put("to", office_ids[number % 3])
+    }
+
+    send(api, "POST", "/requests/1/events", event.finish())
+  }
+}
+
+fn main() {
+  url = settings.url("URL") else panic("URL isn't set")
+  api = web.Client { site: web.site(url), auth: web.bearer_from_secret(token, url) }
+  var server = start()
+  calendar = largest_calendar()
+  for office in office_ids { send(api, "PUT", "/offices/{office}", calendar) }
+  send(api, "PUT", "/customers/sina", calendar)
+  post_longest_history(api)
+
+  _ = exec.stop(server, :kill, 0s)
+  server = start()
+
+  request = json.parse(api.get("/requests/1").body)
+  wait = request.at("waits").item(0)
+  if wait.at("minutes").int() != 999 * 1440 { panic("the wait is wrong") }
+  if wait.at("customer_working_minutes").int() != 999 * 240 {
+    panic("the customer's time is wrong")
+  }
+
+  totals = json.parse(api.get("/reports/totals").body)
+  for office in totals.at("offices").items() {
+    if office.at("held").at("working_minutes").int() != 333 * 240 { panic("a total is wrong") }
+  }
+
+  handoffs = json.parse(api.get("/reports/closed-handoffs?limit=1000").body)
+  if handoffs.at("total").int() != 998 { panic("a handoff is missing") }
+
+  advice = json.parse(api.get("/reports/opening-hour").body)
+  if advice.at("best").at("minutes_saved").int() <= 0 { panic("no hour was suggested") }
+
+  if exec.stop(server, :term, 10s) is not :exited(0) { panic("the server didn't stop cleanly") }
+}
