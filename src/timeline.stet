@@ -25,6 +25,7 @@ pub fn stretches(ticket: Ticket, now: Minute) -> List<Stretch> {
   claim result.last() is some(last)
     and last.until == if last.standing.status is :closed { last.from } else { max(last.from, now) }
 
+  // `waits` relies on these to join stretches into waits.
   claim every i in 1..result.size { leads_to(result[i - 1], result[i]) }
   claim result[0].standing == Standing.at_opening(ticket)
   claim every stretch in result {
@@ -51,7 +52,10 @@ pub fn stretches(ticket: Ticket, now: Minute) -> List<Stretch> {
       if from <= minute { start.during(ticket.events[..seen], minute) == standing }
     }
 
+    // The events still to come are no earlier than `from`, so they can't change a finished stretch.
     invariant every stretch in done { stretch.until <= from }
+
+    // So each stays right as more of the history is read.
     invariant every stretch in done {
       every minute in stretch.from..stretch.until {
         stretch.standing == start.during(ticket.events[..seen], minute)
