@@ -11,6 +11,7 @@ SPEC.md is silent on these. Each has the answer that the program gives today.
   replies forward by the most minutes in all, had each office needed the same working time.
 - **What are "the customer's own" hours?** A calendar like an office's, which a manager supplies.
   A customer who has none can still write in, and their working minutes are reported as unknown.
+- **Can a wrong event be taken back?** No. A desk can only add events, such as a handoff back.
 
 ## Rules that must always hold
 1. Each minute of a request belongs to exactly one office or to the customer.
@@ -20,3 +21,27 @@ SPEC.md is silent on these. Each has the answer that the program gives today.
 5. What a help desk has posted is never lost or rewritten, and counts at the time that it happened,
    however late it was posted.
 6. Only a manager changes a calendar or reads a report, and a stranger sees nothing.
+
+## Other rules
+- Time is counted in whole minutes. An event takes effect from the start of the minute that it's in.
+- Events are ordered by their exact times, and those at the same instant by when they were posted. So
+  a desk that replies and closes at one instant has to post the reply first.
+- A reply is credited to the office that holds the request, whichever desk posts it. Any desk may post
+  to, and read, any request. The text of a message isn't taken or kept.
+- A second message from a waiting customer doesn't restart their wait. A reply when nobody is waiting,
+  a reopening of an open request, a closing of a closed one and a handoff to the office that already
+  holds it are kept, and change nothing.
+- A closed request can be handed off. It stays closed, and its minutes up to then are the customer's.
+- A handoff to a closed office is listed even if the customer wasn't waiting. Its `opens_at` is null
+  if that office doesn't open within 366 days.
+- The suggested hour starts on the hour and isn't worked on holidays. Ties go to the earliest hour
+  from Monday, and then to the first office by id. If no hour would have helped, none is suggested.
+- Times are from 2000 on. An event can't be before its request's opening, or over five minutes ahead
+  of the server's clock.
+- A shift stays within one day, so a night shift is written as two. Shifts may overlap. Changes of
+  offset and of hours have to be listed in order. An hour that the clock repeats is worked twice.
+- An id is 1 to 100 ASCII letters, digits or `-_.@+`, and doesn't start with a dot. Case matters.
+- Offices, customers' calendars and requests are never removed. To retire an office, end its hours.
+- There may be 1,000 offices, and 1,000 events in a request, where the thousandth must be a closing. A
+  calendar may have 8 shifts a day, 200 changes of offset, 100 changes of hours and 2,000 holidays. A
+  page of handoffs has 100 unless `limit` asks for up to 1,000.
