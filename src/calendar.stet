@@ -2,7 +2,7 @@
 import json { Json }
 import time
 import ./instants { Instant, Minute }
-import ./local_time { ClockTime, LocalTime, Shift, UtcOffset, Week, Weekday, minutes_per_day }
+import ./local_time { ClockTime, LocalTime, Shift, UtcOffset, Week, minutes_per_day }
 
 // The clocks change at this instant, as they do for daylight saving.
 pub data OffsetChange { at: Instant, utc_offset: UtcOffset }
@@ -29,18 +29,35 @@ pub data Calendar is Json {
   holidays: Holidays = Set(),
 }
 
-// What it means to be open. The code below is proved to agree with this, a run at a time.
+// What it means to be open. The code below is proved to agree with this, a run at a time. It calls
+// none of the code's helpers, since a slip in one would then be on both sides of the proof.
 pub spec fn Calendar.is_open_at(self, minute: Int) -> Bool {
   if Minute.of(minute) is none { return false }
-  clock_change = @offset_changes.last_where(change => change.at.minute() <= minute)
-  offset = clock_change?.utc_offset else @utc_offset
-  local = LocalTime { minutes: minute + offset.minutes }
-  @is_open_on(local.date(), local.weekday(), local.time_of_day())
+  local = @local_minute(minute)
+  @is_open_on(local / 1440, local % 1440)
 }
 
-spec fn Calendar.is_open_on(self, date: time.Date, weekday: Weekday, time_of_day: Int) -> Bool {
+// What its clock shows, in minutes from the start of 1970.
+pub spec fn Calendar.local_minute(self, minute: Int) -> Int {
+  clock_change = @offset_changes.last_where(change => change.at.minute() <= minute)
+  minute + (clock_change?.utc_offset else @utc_offset).minutes
+}
+
+// `day` is counted from Thursday 1 January 1970, on the calendar's own clock.
+spec fn Calendar.is_open_on(self, day: Int, time_of_day: Int) -> Bool {
+  date = time.Date.from_day_number(day)
   week = @hours_changes.last_where(change => change.from <= date)?.hours else @hours
-  not @holidays.has(date) and is_covered(week.shifts_on(weekday), time_of_day)
+  shifts = match day % 7 {
+    0 => week.thursday
+    1 => week.friday
+    2 => week.saturday
+    3 => week.sunday
+    4 => week.monday
+    5 => week.tuesday
+    else => week.wednesday
+  }
+
+  not @holidays.has(date) and is_covered(shifts, time_of_day)
 }
 
 spec fn is_covered(shifts: [Shift], time_of_day: Int) -> Bool {
@@ -61,6 +78,8 @@ pub fn Calendar.run_at(self, minute: Minute) -> Run {
   claim every later: Minute {
     if minute <= later < minute + result.minutes { @is_open_at(later) == (result.doors is :open) }
   }
+
+  claim result.starts.minutes == @local_minute(minute)
 
   changes_made = @offset_changes.partition_point(change => change.at.minute() <= minute)
   offset = if changes_made == 0 {
@@ -83,7 +102,7 @@ pub fn Calendar.run_at(self, minute: Minute) -> Run {
 fn Calendar.doors_at(self, local: LocalTime) -> (Doors, ClockTime) {
   claim local.time_of_day() < result.1
   claim every later in local.time_of_day()..result.1 {
-    @is_open_on(local.date(), local.weekday(), later) == (result.0 is :open)
+    @is_open_on(local.minutes / 1440, later) == (result.0 is :open)
   }
 
   date = local.date()

@@ -11,6 +11,19 @@ test "Monday in Apia is Sunday in Pago Pago, and Saturday is Friday" {
   expect worked(pago_pago(), "2027-02-27T00:00:00+13:00", "2027-02-28T00:00:00+13:00") == 480
 }
 
+test "each weekday has its own hours, week after week" {
+  days = ["monday", "tuesday", "wednesday", "thursday", "friday", "saturday", "sunday"]
+  open_day = each(0..7)
+  hours = "\{\"{days[open_day]}\":[\"09:00-17:00\"]}"
+  calendar = read_calendar("\{\"utc_offset\":\"+13:00\",\"hours\":{hours}}")
+  monday = minute("2027-02-22T00:00:00+13:00")
+  for day in 0..14 {
+    midnight = monday + day * 1440
+    expect calendar.working_minutes(midnight, midnight + 1440)
+      == if day % 7 == open_day { 480 } else { 0 }
+  }
+}
+
 test "the opening minute is worked, and the closing minute isn't" {
   expect worked(apia(), "2027-02-22T08:59:00+13:00", "2027-02-22T09:00:00+13:00") == 0
   expect worked(apia(), "2027-02-22T09:00:00+13:00", "2027-02-22T09:01:00+13:00") == 1

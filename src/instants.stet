@@ -25,7 +25,11 @@ pub fn Instant.start_of(minute: Minute) -> Instant {
 }
 
 // The minute that this falls in.
-pub fn Instant.minute(self) -> Minute { @micros / micros_per_minute }
+pub fn Instant.minute(self) -> Minute {
+  claim result * 60_000_000 <= @micros < (result + 1) * 60_000_000
+
+  @micros / micros_per_minute
+}
 
 pub fn Instant.moment(self) -> Moment {
   Moment.checked_from_micros(@micros) else panic("every Instant is in a Moment's range")
