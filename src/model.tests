@@ -7,9 +7,11 @@ import ./instants { Instant }
 import ./local_time { Shift, UtcOffset, Week }
 import ./ticket { Action }
 
-// A world lasts four days, and its minutes are counted from 2027-02-19 00:00 UTC, a Friday.
-pub const origin = 30_049_920
-pub const world_minutes = 4 * 1440
+// A world's minutes are counted from 2027-02-12 00:00 UTC, a Friday. It lasts long enough for one
+// wait to meet the same weekly hour three times.
+pub const origin = 30_039_840
+const world_days = 16
+pub const world_minutes = world_days * 1440
 pub const office_ids: List<Text> = ["apia", "auckland", "pago-pago"]
 
 // What a calendar says of one minute. It has no hour of the week on a holiday.
@@ -44,12 +46,15 @@ pub fn ticks(calendar: Calendar) -> List<Tick> {
   List.filled_by(world_minutes, minute => tick(calendar, minute))
 }
 
+pub data Post { minute: Int, second: Int, action: Action }
+
 // The events are in the order that they were posted.
-pub data Story { office: Text, opened: Int, events: List<(Int, Action)> }
+pub data Story { customer: Text, office: Text, opened: Int, events: List<Post> }
 
 // `holders` has the office that held it in each of its minutes, and `turns` has each office that it
 // went to, with the minute that it arrived.
 pub data ModelWait {
+  customer: Text,
   from: Int,
   turns: List<(Int, Text)>,
   holders: List<Text> = [],
@@ -64,12 +69,16 @@ pub data Life {
   handoffs: List<(Int, Text)> = [],
 }
 
+fn Story.wait_from(self, minute: Int, office: Str) -> ModelWait {
+  ModelWait { customer: @customer, from: minute, turns: [(minute, office)] }
+}
+
 pub fn live(story: Story) -> Life {
   var life = Life {}, office = story.office, is_closed = false, last_change = story.opened
-  var current: ModelWait? = ModelWait { from: story.opened, turns: [(story.opened, office)] }
+  var current: ModelWait? = story.wait_from(story.opened, office)
+  by_minute = story.events.sorted_by(post => post.second).group_by(post => post.minute)
   for minute in story.opened..world_minutes {
-    for (at, action) in story.events {
-      if at != minute { continue }
+    for Post { action, .. } in by_minute.get(minute) else [] {
       if action is :handoff(to) and to != office {
         office = to
         last_change = minute
@@ -88,7 +97,7 @@ pub fn live(story: Story) -> Life {
 
       if current is none and (action is :customer_message or (action is :reopening and is_closed)) {
         is_closed = false
-        current = ModelWait { from: minute, turns: [(minute, office)] }
+        current = story.wait_from(minute, office)
       }
     }
 
@@ -142,14 +151,21 @@ fn random_shifts(edit rng: random.Rng) -> List<Shift> {
   })
 }
 
+// One week in three has hours on few days or none, so that an office can stay closed for long.
 fn random_week(edit rng: random.Rng) -> Week {
+  is_quiet = rng.below(3) == 0
+  days = List.filled_by(7, _ => {
+    if is_quiet and rng.below(5) > 0 { List<Shift>() } else { random_shifts(edit rng) }
+  })
+
   Week {
-    monday: random_shifts(edit rng),
-    tuesday: random_shifts(edit rng),
-    thursday: random_shifts(edit rng),
-    friday: random_shifts(edit rng),
-    saturday: random_shifts(edit rng),
-    sunday: random_shifts(edit rng),
+    monday: days[0],
+    tuesday: days[1],
+    wednesday: days[2],
+    thursday: days[3],
+    friday: days[4],
+    saturday: days[5],
+    sunday: days[6],
   }
 }
 
@@ -157,27 +173,36 @@ fn random_offset(edit rng: random.Rng) -> UtcOffset {
   UtcOffset { minutes: [-660, -570, 0, 720, 765, 780, 840][rng.below(7)] }
 }
 
-fn random_date(edit rng: random.Rng) -> time.Date {
-  time.Date.from_day_number(origin / 1440 + rng.below(5))
-}
+// Each kind of change comes at most once in this many days, which keeps the changes in order.
+const days_per_change = 4
 
 pub fn random_calendar(edit rng: random.Rng) -> Calendar {
-  Calendar {
-    utc_offset: random_offset(edit rng),
-    offset_changes: List.filled_by(rng.below(3), index => OffsetChange {
-      at: Instant.start_of(origin + index * 2880 + random_minute(edit rng, 2880)),
-      utc_offset: random_offset(edit rng),
-    }),
-    hours: random_week(edit rng),
-    hours_changes: List.filled_by(rng.below(2), _ => {
-      HoursChange { from: random_date(edit rng), hours: random_week(edit rng) }
-    }),
-    holidays: Set.of(List.filled_by(rng.below(2), _ => random_date(edit rng))),
+  var calendar = Calendar { utc_offset: random_offset(edit rng), hours: random_week(edit rng) }
+  for day in 0..world_days by days_per_change {
+    if rng.below(2) == 0 {
+      at = Instant.start_of(origin + day * 1440 + random_minute(edit rng, days_per_change * 1440))
+      calendar.offset_changes.push(OffsetChange { at, utc_offset: random_offset(edit rng) })
+    }
+
+    if rng.below(3) == 0 {
+      from = random_date(edit rng, day)
+      calendar.hours_changes.push(HoursChange { from, hours: random_week(edit rng) })
+    }
+
+    if rng.below(2) == 0 { calendar.holidays.add(random_date(edit rng, day)) }
   }
+
+  calendar
 }
 
+fn random_date(edit rng: random.Rng, first_day: Int) -> time.Date {
+  time.Date.from_day_number(origin / 1440 + first_day + rng.below(days_per_change))
+}
+
+// A story's events fall within half a day, four days or the whole world.
 pub fn random_story(edit rng: random.Rng) -> Story {
-  opened = random_minute(edit rng, 1440)
+  length = [720, 4 * 1440, world_minutes - 1440][rng.below(3)]
+  opened = random_minute(edit rng, world_minutes - length)
   events = List.filled_by(rng.below(12), _ => {
     action: Action = match rng.below(10) {
       0 | 1 => :customer_message
@@ -188,8 +213,9 @@ pub fn random_story(edit rng: random.Rng) -> Story {
       else => :handoff(office_ids[rng.below(3)])
     }
 
-    (opened + random_minute(edit rng, world_minutes - opened), action)
+    Post { minute: opened + random_minute(edit rng, length), second: rng.below(2) * 59, action }
   })
 
-  Story { office: office_ids[rng.below(3)], opened, events }
+  customer = if rng.below(4) == 0 { "tavita" } else { "sina" }
+  Story { customer, office: office_ids[rng.below(3)], opened, events }
 }

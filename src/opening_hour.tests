@@ -29,6 +29,13 @@ test "an hour that saves a weekend beats one that more waits pass through" {
     == ["apia friday 17:00-18:00: 3840 in 1"]
 }
 
+test "a long wait gains the extra hour in every week" {
+  // Two weeks and 150 minutes of work, which would end at 17:30 on the third Friday, 66 hours
+  // sooner.
+  ticket = history("apia", "2027-02-05T17:00:00+13:00", [("2027-02-22T11:30:00+13:00", :reply)])
+  expect advice(state_with([ticket])) == ["apia friday 17:00-18:00: 3960 in 1"]
+}
+
 test "an earlier handoff is no help if the next office is closed anyway" {
   // Apia's Monday morning is Sunday morning in Pago Pago.
   ticket = history("apia", "2027-02-22T07:00:00+13:00", [

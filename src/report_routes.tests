@@ -10,7 +10,7 @@ import ./totals { OfficeTotals, Tally }
 type World {
   state: State = State {},
   offices: Map<Text, List<Tick>> = Map(),
-  customer: List<Tick>? = none,
+  customers: Map<Text, List<Tick>> = Map(),
   lives: List<Life> = [],
   from: Int = 0,
   until: Int = world_minutes,
@@ -26,17 +26,17 @@ fn World.random(seed: u64) -> World {
     world.state.offices.put(id, calendar)
   }
 
-  if rng.below(4) > 0 {
-    calendar = model.random_calendar(edit rng)
-    world.customer = model.ticks(calendar)
-    world.state.customers.put("sina", calendar)
-  }
+  // The other customer has no calendar.
+  sinas = model.random_calendar(edit rng)
+  world.customers["sina"] = model.ticks(sinas)
+  world.state.customers.put("sina", sinas)
 
   for number in 0..4 {
     story = model.random_story(edit rng)
-    var ticket = Ticket("sina", story.office, Instant.start_of(origin + story.opened))
-    for (minute, action) in story.events {
-      ticket.record(Event { at: Instant.start_of(origin + minute), action })
+    var ticket = Ticket(story.customer, story.office, Instant.start_of(origin + story.opened))
+    for post in story.events {
+      at = Instant { micros: ((origin + post.minute) * 60 + post.second) * 1_000_000 }
+      ticket.record(Event { at, action: post.action })
     }
 
     world.state.tickets.put("{number}", ticket)
@@ -57,7 +57,7 @@ fn World.has(self, minute: Int) -> Bool { @from <= minute < @until }
 
 fn World.waits(self) -> List<ModelWait> { @lives.flat_map(life => life.waits) }
 
-fn World.count_minute(self, edit tally: Tally, office: Str, minute: Int) {
+fn World.count_minute(self, edit tally: Tally, office: Str, customer: Str, minute: Int) {
   tally.minutes += 1
   if @offices[office][minute].is_open {
     tally.working_minutes += 1
@@ -65,7 +65,7 @@ fn World.count_minute(self, edit tally: Tally, office: Str, minute: Int) {
     tally.closed_minutes += 1
   }
 
-  match @customer {
+  match @customers.get(customer) {
     some(ticks) => if ticks[minute].is_open { tally.customer_working_minutes += 1 }
     none => tally.customer_unknown_minutes += 1
   }
@@ -76,7 +76,10 @@ fn World.totals_for(self, office: Str) -> OfficeTotals {
   for wait in @waits() {
     for index, holder in wait.holders {
       minute = wait.from + index
-      if holder == office and @has(minute) { @count_minute(edit totals.held, office, minute) }
+      if holder == office and @has(minute) {
+        @count_minute(edit totals.held, office, wait.customer, minute)
+      }
+
       if holder == office and minute == @until - 1 { totals.still_waiting += 1 }
     }
 
@@ -86,7 +89,7 @@ fn World.totals_for(self, office: Str) -> OfficeTotals {
       totals.responses += 1
       totals.longest_response_minutes = max(totals.longest_response_minutes, wait.holders.size)
       for index, holder in wait.holders {
-        @count_minute(edit totals.response_time, holder, wait.from + index)
+        @count_minute(edit totals.response_time, holder, wait.customer, wait.from + index)
       }
     }
   }
