@@ -1,6 +1,6 @@
 // The report of handoffs that landed in a closed office.
 import json { Json }
-import ./calendar { Doors }
+import ./calendar { Calendar, Doors }
 import ./instants { Instant, Minute, last_minute }
 import ./local_time { Weekday, minutes_per_day }
 import ./period { Period }
@@ -31,10 +31,33 @@ ClosedHandoff is Json { writes_null = true }
 // `total` counts those on every page.
 pub data ClosedHandoffs is Json { total: Int, handoffs: List<ClosedHandoff> }
 
+// The office was closed at the handoff, and stayed so until `opens_at`, or else for 366 days.
+spec fn ClosedHandoff.agrees_with(self, calendar: Calendar) -> Bool {
+  at = @at.minute()
+  closed_until = @opens_at?.minute() else min(at + 366 * 1440, last_minute)
+  not calendar.is_open_at(at)
+    and (every minute in at..closed_until { not calendar.is_open_at(minute) })
+    and if @opens_at is some(opening) {
+      at < opening.minute() < at + 366 * 1440 and calendar.is_open_at(opening.minute())
+    }
+}
+
+spec fn lands_closed(state: State, handoff: Handoff) -> Bool {
+  state.offices.row(handoff.to) is some(calendar) and not calendar.is_open_at(handoff.at)
+}
+
 // Lists them oldest first, leaving out the first `skip`.
 pub fn ClosedHandoffs.of(state: State, period: Period, skip: Size, limit: Size) -> ClosedHandoffs {
+  claim every listed in result.handoffs {
+    period.from <= listed.at.minute() < period.until
+      and state.offices.row(listed.to) is some(calendar)
+      and listed.agrees_with(calendar)
+  }
+
   var found = List<Handoff>()
   period.each_ticket(state, (id, ticket) => {
+    invariant every handoff in found { period.has(handoff.at) and lands_closed(state, handoff) }
+
     for stretch in timeline.stretches(ticket, now: last_minute) {
       some(:handoff(to)) = stretch.ended_by else continue
       at = stretch.until
@@ -56,6 +79,10 @@ fn is_open(state: State, office: Str, minute: Minute) -> Bool {
 }
 
 fn describe(state: State, handoff: Handoff) -> ClosedHandoff {
+  claim result.at.minute() == handoff.at and result.to == handoff.to
+  claim state.offices.row(handoff.to) is some(calendar)
+    and if not calendar.is_open_at(handoff.at) { result.agrees_with(calendar) }
+
   Handoff { request, at, from, to, customer_waiting } = handoff
   with_office(state, to, calendar => {
     run = calendar.run_at(at)

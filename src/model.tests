@@ -17,14 +17,19 @@ pub const office_ids: List<Text> = ["apia", "auckland", "pago-pago"]
 // What a calendar says of one minute. It has no hour of the week on a holiday.
 pub data Tick { is_open: Bool, week_hour: Int? }
 
-fn tick(calendar: Calendar, minute: Int) -> Tick {
+// The moment at which UTC shows what the calendar's clock does.
+pub fn on_clock(calendar: Calendar, minute: Int) -> Moment {
   now = Moment.from_seconds((origin + minute) * 60)
   var offset = calendar.utc_offset.minutes
   for change in calendar.offset_changes {
     if change.at.micros <= now.micros() { offset = change.utc_offset.minutes }
   }
 
-  local = now + 1m * offset
+  now + 1m * offset
+}
+
+fn tick(calendar: Calendar, minute: Int) -> Tick {
+  local = on_clock(calendar, minute)
   (date, clock) = (time.date(local), time.time_of_day(local))
   if calendar.holidays.has(date) { return Tick { is_open: false, week_hour: none } }
   week = calendar.hours_changes.last_where(change => change.from <= date)?.hours else calendar.hours
@@ -46,6 +51,15 @@ pub fn ticks(calendar: Calendar) -> List<Tick> {
   List.filled_by(world_minutes, minute => tick(calendar, minute))
 }
 
+// No calendar changes after the world's end, so one that's closed for over a week then stays so.
+pub fn next_opening(calendar: Calendar, from: Int) -> Int? {
+  for minute in from..world_minutes + 9 * 1440 {
+    if tick(calendar, minute).is_open { return minute }
+  }
+
+  none
+}
+
 pub data Post { minute: Int, second: Int, action: Action }
 
 // The events are in the order that they were posted.
@@ -63,10 +77,12 @@ pub data ModelWait {
 
 pub fn ModelWait.until(self) -> Int { @from + @holders.size }
 
+pub data ModelHandoff { minute: Int, from: Text, to: Text, customer_waiting: Bool }
+
 pub data Life {
   waits: List<ModelWait> = [],
   customer_minutes: List<Int> = [],
-  handoffs: List<(Int, Text)> = [],
+  handoffs: List<ModelHandoff> = [],
 }
 
 fn Story.wait_from(self, minute: Int, office: Str) -> ModelWait {
@@ -80,9 +96,10 @@ pub fn live(story: Story) -> Life {
   for minute in story.opened..world_minutes {
     for Post { action, .. } in by_minute.get(minute) else [] {
       if action is :handoff(to) and to != office {
+        customer_waiting = current is not none
+        life.handoffs.push(ModelHandoff { minute, from: office, to, customer_waiting })
         office = to
         last_change = minute
-        life.handoffs.push((minute, to))
         if edit current is some(wait) { wait.turns.push((minute, to)) }
       }
 

@@ -1,6 +1,9 @@
 // Compares each report with the model in model.tests, on random worlds.
 import random
-import ./model { Life, ModelWait, Tick, office_ids, origin, world_minutes }
+import time
+import ./handoffs { ClosedHandoff }
+import ./local_time { Weekday }
+import ./model { Life, ModelHandoff, ModelWait, Tick, office_ids, origin, world_minutes }
 import ./state { State }
 import ./ticket { Event, Ticket }
 import ./totals { OfficeTotals, Tally }
@@ -105,15 +108,46 @@ test "the totals agree with counting each minute" (seed: u64) {
     == world.lives.sum(life => life.customer_minutes.count(minute => world.has(minute)))
 }
 
+fn World.describe(self, request: Int, handoff: ModelHandoff) -> ClosedHandoff {
+  ModelHandoff { minute, from, to, customer_waiting } = handoff
+  calendar = @state.offices.get(to) else panic("every office has a calendar")
+  local = model.on_clock(calendar, minute)
+  (date, clock) = (time.date(local), time.time_of_day(local))
+  ClosedHandoff {
+    request: "{request}",
+    at: Instant.start_of(origin + minute),
+    from,
+    to,
+    customer_waiting,
+    local_time: "{date} {clock.hour.zero_pad(2)}:{clock.minute.zero_pad(2)}",
+    weekday: Weekday.all[date.weekday() - 1],
+    reason: if calendar.holidays.has(date) { :holiday } else { :outside_hours },
+    opens_at: model.next_opening(calendar, minute).map(it => Instant.start_of(origin + it)),
+  }
+}
+
 test "the closed handoffs agree with looking at each handoff" (seed: u64) {
   world = World.random(seed)
-  expected = world.lives
-    .flat_map(life => life.handoffs)
-    .filter(((minute, to)) => world.has(minute) and not world.offices[to][minute].is_open)
-    .sorted_by(((minute, _)) => minute)
+  var expected = List<ClosedHandoff>()
+  for request, life in world.lives {
+    for handoff in life.handoffs {
+      if world.has(handoff.minute) and not world.offices[handoff.to][handoff.minute].is_open {
+        expected.push(world.describe(request, handoff))
+      }
+    }
+  }
 
-  listed = ClosedHandoffs.of(world.state, world.period(), skip: 0, limit: 100).handoffs
-  expect listed.map(handoff => (handoff.at.minute() - origin, handoff.to)) == expected
+  expected.sort_by(handoff => handoff.at.micros)
+  expect ClosedHandoffs.of(world.state, world.period(), skip: 0, limit: 100).handoffs == expected
+
+  var paged = List<ClosedHandoff>()
+  for skip in 0..=expected.size by 3 {
+    page = ClosedHandoffs.of(world.state, world.period(), skip, limit: 3)
+    expect page.total == expected.size
+    paged.extend(page.handoffs)
+  }
+
+  expect paged == expected
 }
 
 // The hour of the week, the minutes saved and the waits shortened.
