@@ -19,6 +19,17 @@ fn Status.after(self, event: Event) -> Status {
   claim if result is :answered { self is :answered or event.action is :reply }
   claim if event.action is :customer_message { result is :waiting(_) }
 
+  // A closing, and nothing else, closes a ticket. Only the customer or a reopening starts a wait.
+  claim (result is :closed)
+    == (event.action is :closing
+      or (self is :closed and event.action is not :customer_message | :reopening))
+  claim if self is not :waiting(_) and result is :waiting(since) {
+    since == event.at.minute()
+      and (event.action is :customer_message or (self is :closed and event.action is :reopening))
+  }
+
+  claim if self is :closed and event.action is :reopening { result is :waiting(_) }
+
   match (self, event.action) {
     (_, :closing) => :closed
     (:waiting(_), :reply) => :answered
@@ -54,4 +65,38 @@ pub proof fn handoffs_and_acknowledgments_leave_the_wait_alone(
 ) {
   spec others = events.filter(event => not is_handoff_or_acknowledgment(event.action))
   claim start.during(events, minute).status == start.during(others, minute).status
+}
+
+// A ticket is held by the office that it was last handed to, whatever else has happened.
+pub proof fn the_last_handoff_names_the_holder(start: Standing, events: [Event], minute: Int) {
+  spec latest = events.last_where(it => it.at.minute() <= minute and it.action is :handoff(_))
+  claim start.during(events, minute).office
+    == if latest?.action is some(:handoff(to)) { to } else { start.office }
+}
+
+// A customer who has written is waiting until a reply or a closing comes.
+pub proof fn no_message_is_forgotten(start: Standing, events: [Event], minute: Int, index: Size) {
+  require index < events.size and events[index].at.minute() <= minute
+  require events[index].action is :customer_message
+  require every i in index + 1..events.size {
+    if events[i].at.minute() <= minute { events[i].action is not :reply | :closing }
+  }
+
+  claim start.during(events, minute).status is :waiting(_)
+}
+
+// After a reply or a closing, no minute is an office's until a message or a reopening comes.
+pub proof fn no_wait_outlasts_its_reply(
+  start: Standing,
+  events: [Event],
+  minute: Int,
+  index: Size,
+) {
+  require index < events.size and events[index].at.minute() <= minute
+  require events[index].action is :reply | :closing
+  require every i in index + 1..events.size {
+    if events[i].at.minute() <= minute { events[i].action is not :customer_message | :reopening }
+  }
+
+  claim start.during(events, minute).status is not :waiting(_)
 }
