@@ -1,5 +1,5 @@
 // Who holds a ticket and whether its customer is waiting, and how each event changes that.
-import ./instants { Minute }
+import ./instants { Minute, last_minute }
 import ./ticket { Action, Event, Ticket }
 
 // While the customer is waiting, the minutes are the office's. The rest are the customer's.
@@ -8,6 +8,9 @@ pub type Status = waiting(since: Minute) | answered | closed
 pub data Standing { office: Text, status: Status }
 
 pub fn Standing.at_opening(ticket: Ticket) -> Standing {
+  claim result.office == ticket.first_office
+  claim result.status is :waiting(since) and since == ticket.opened_at.minute()
+
   Standing { office: ticket.first_office, status: :waiting(ticket.opened_at.minute()) }
 }
 
@@ -50,6 +53,32 @@ pub spec fn Standing.during(self, events: [Event], minute: Int) -> Standing {
   last = events.last() else return self
   before = @during(events[..events.size - 1], minute)
   if last.at.minute() <= minute { before.after(last) } else { before }
+}
+
+// The minute of the last event that changed the standing, if any did.
+pub spec fn Standing.last_change(self, events: [Event]) -> Minute? {
+  last = events.last() else return none
+  earlier = events[..events.size - 1]
+  before = @during(earlier, last_minute)
+  if before.after(last) != before { last.at.minute() } else { @last_change(earlier) }
+}
+
+// How many of the events are replies that came while the customer was waiting.
+pub spec fn Standing.answers(self, events: [Event]) -> Int {
+  last = events.last() else return 0
+  earlier = events[..events.size - 1]
+  is_answer = last.action is :reply and @during(earlier, last_minute).status is :waiting(_)
+  @answers(earlier) + if is_answer { 1 } else { 0 }
+}
+
+pub spec fn standing_in(ticket: Ticket, minute: Int) -> Standing {
+  Standing.at_opening(ticket).during(ticket.events, minute)
+}
+
+// A ticket's life ends with its last change if it's closed, and otherwise runs up to `now`.
+pub spec fn life_end(ticket: Ticket, now: Minute) -> Minute {
+  changed = Standing.at_opening(ticket).last_change(ticket.events) else ticket.opened_at.minute()
+  if standing_in(ticket, last_minute).status is :closed { changed } else { max(changed, now) }
 }
 
 spec fn is_handoff_or_acknowledgment(action: Action) -> Bool {

@@ -1,12 +1,24 @@
 // Cuts a ticket's life into stretches, so that each minute has one owner.
-import ./instants { Minute }
-import ./standing { Standing }
+import ./instants { Minute, last_minute }
+import ./standing { Standing, life_end, standing_in }
 import ./ticket { Action, Ticket }
 
 // The minutes from `from` up to `until`, in which the standing didn't change. There are none if it
 // changed twice in a minute. Only a ticket's last stretch has no `ended_by`.
 pub data Stretch { from: Minute, until: Minute, standing: Standing, ended_by: Action? }
   where from <= until
+
+pub spec fn Stretch.is_true_of(self, ticket: Ticket) -> Bool {
+  every minute in @from..@until { @standing == standing_in(ticket, minute) }
+}
+
+spec fn has_event(ticket: Ticket, action: Action, minute: Int) -> Bool {
+  any event in ticket.events { event.action == action and event.at.minute() == minute }
+}
+
+spec fn is_answered(stretch: Stretch) -> Bool {
+  stretch.standing.status is :waiting(_) and stretch.ended_by is some(:reply)
+}
 
 // How a wait starts, carries on and ends, from one stretch to the next.
 spec fn leads_to(first: Stretch, second: Stretch) -> Bool {
@@ -24,24 +36,24 @@ pub fn stretches(ticket: Ticket, now: Minute) -> List<Stretch> {
   claim every i in 1..result.size { result[i - 1].until == result[i].from }
   claim result.last() is some(last)
     and last.until == if last.standing.status is :closed { last.from } else { max(last.from, now) }
+  claim result.last() is some(last)
+    and last.until == life_end(ticket, now)
+    and last.standing == standing_in(ticket, last_minute)
+    and last.ended_by is none
+  claim result.sum(stretch => stretch.until - stretch.from)
+    == life_end(ticket, now) - ticket.opened_at.minute()
 
   // `waits` relies on these to join stretches into waits.
   claim every i in 1..result.size { leads_to(result[i - 1], result[i]) }
   claim result[0].standing == Standing.at_opening(ticket)
   claim every stretch in result {
-    if stretch.ended_by is some(action) {
-      any event in ticket.events {
-        event.action == action and event.at.minute() == stretch.until
-      }
-    }
+    if stretch.ended_by is some(action) { has_event(ticket, action, stretch.until) }
   }
 
+  claim result.count(is_answered) == Standing.at_opening(ticket).answers(ticket.events)
+
   // Each minute is given to whoever held the ticket then.
-  claim every stretch in result {
-    every minute in stretch.from..stretch.until {
-      stretch.standing == Standing.at_opening(ticket).during(ticket.events, minute)
-    }
-  }
+  claim every stretch in result { stretch.is_true_of(ticket) }
 
   var done = List<Stretch>(), from = ticket.opened_at.minute()
   var standing = Standing.at_opening(ticket)
@@ -51,6 +63,11 @@ pub fn stretches(ticket: Ticket, now: Minute) -> List<Stretch> {
     invariant every minute: Int {
       if from <= minute { start.during(ticket.events[..seen], minute) == standing }
     }
+
+    invariant from == (start.last_change(ticket.events[..seen]) else ticket.opened_at.minute())
+    invariant done.sum(stretch => stretch.until - stretch.from) == from - ticket.opened_at.minute()
+
+    invariant done.count(is_answered) == start.answers(ticket.events[..seen])
 
     // The events still to come are no earlier than `from`, so they can't change a finished stretch.
     invariant every stretch in done { stretch.until <= from }
@@ -74,24 +91,63 @@ pub fn stretches(ticket: Ticket, now: Minute) -> List<Stretch> {
   done
 }
 
+pub spec fn waited_in(stretch: Stretch) -> Int {
+  if stretch.standing.status is :waiting(_) { stretch.until - stretch.from } else { 0 }
+}
+
 pub type Ending = answered | closed_unanswered | still_waiting
 
 // A customer's wait for a reply. It has a leg for each turn that an office held it.
 pub data Wait { from: Minute, until: Minute, ending: Ending, legs: List<Stretch> }
 
 pub fn waits(ticket: Ticket, now: Minute) -> List<Wait> {
+  // Every minute in which the customer was waiting is in a wait.
+  claim every minute in ticket.opened_at.minute()..life_end(ticket, now) {
+    if standing_in(ticket, minute).status is :waiting(_) {
+      any wait in result { wait.from <= minute < wait.until }
+    }
+  }
+
+  // No minute is in two, and no other minute is in one.
+  claim every i in 1..result.size { result[i - 1].until <= result[i].from }
+  claim every wait in result {
+    every minute in wait.from..wait.until {
+      standing_in(ticket, minute).status == :waiting(wait.from)
+    }
+  }
+
+  claim result.sum(wait => wait.until - wait.from) == stretches(ticket, now).sum(waited_in)
+
+  // Each leg is with the office that held the ticket in its minutes.
+  claim every wait in result {
+    every leg in wait.legs {
+      wait.from <= leg.from and leg.until <= wait.until and leg.is_true_of(ticket)
+    }
+  }
+
   // The offices' legs make up the whole wait, and the clock runs from the first of them.
   claim every wait in result { wait.legs.size > 0 and wait.legs[0].from == wait.from }
+  claim every wait in result {
+    every i in 1..wait.legs.size { wait.legs[i - 1].until == wait.legs[i].from }
+  }
+
   claim every wait in result {
     wait.legs.sum(leg => leg.until - leg.from) == wait.until - wait.from
   }
 
-  // Only a reply answers a wait.
+  // Only a reply answers a wait, and only a closing ends one unanswered.
   claim every wait in result {
-    if wait.ending is :answered {
-      any event in ticket.events { event.action is :reply and event.at.minute() == wait.until }
+    match wait.ending {
+      :answered => has_event(ticket, :reply, wait.until)
+      :closed_unanswered => has_event(ticket, :closing, wait.until)
+      :still_waiting => wait.until == life_end(ticket, now)
+        and standing_in(ticket, last_minute).status == :waiting(wait.from)
     }
   }
+
+  // Each reply to a waiting customer answers one wait, even if that took under a minute.
+  claim result.count(wait => wait.ending is :answered)
+    == Standing.at_opening(ticket).answers(ticket.events)
 
   all = stretches(ticket, now)
   var found = List<Wait>(), legs = List<Stretch>()
@@ -104,6 +160,33 @@ pub fn waits(ticket: Ticket, now: Minute) -> List<Wait> {
         legs.is_empty()
       }
     }
+
+    // Every minute before this one has been dealt with. The rest so far are in `legs`.
+    spec reached = all.get(seen)?.from else life_end(ticket, now)
+    spec settled = legs.first()?.from else reached
+
+    invariant seen < all.size or legs.is_empty()
+    invariant every minute in ticket.opened_at.minute()..settled {
+      if standing_in(ticket, minute).status is :waiting(_) {
+        any wait in found { wait.from <= minute < wait.until }
+      }
+    }
+
+    invariant every minute in settled..reached {
+      standing_in(ticket, minute).status == :waiting(settled)
+    }
+
+    invariant settled <= reached
+    invariant every i in 1..legs.size { legs[i - 1].until == legs[i].from }
+    invariant (legs.last()?.until else reached) == reached
+    invariant found.count(wait => wait.ending is :answered) == all[..seen].count(is_answered)
+    invariant every wait in found { wait.until <= settled }
+    invariant every leg in legs {
+      settled <= leg.from and leg.until <= reached and leg.is_true_of(ticket)
+    }
+
+    invariant found.sum(wait => wait.until - wait.from) + reached - settled
+      == all[..seen].sum(waited_in)
 
     :waiting(since) = stretch.standing.status else continue
     legs.push(stretch)
