@@ -21,13 +21,21 @@ pub inline fn with_office<R: Owned>(state: State, office: Str, use: fn(Calendar)
   state.offices.read(office, use) else panic("State.rules keeps the offices that tickets name")
 }
 
+pub spec fn is_customers_count(
+  minutes: Int?,
+  state: State,
+  customer: Str,
+  from: Int,
+  until: Int,
+) -> Bool {
+  calendar = state.customers.row(customer) else return minutes is none
+  minutes is some(count) and count == calendar.open_count(from, until)
+}
+
 // Returns none if the customer has no calendar.
 pub fn customer_working_minutes(state: State, customer: Str, from: Minute, until: Minute) -> Int? {
   require from <= until
-  claim (result is none) == (state.customers.row(customer) is none)
-  claim if state.customers.row(customer) is some(calendar) and result is some(minutes) {
-    minutes == calendar.open_count(from, until)
-  }
+  claim is_customers_count(result, state, customer, from, until)
 
   state.customers.read(customer, calendar => calendar.working_minutes(from, until))
 }

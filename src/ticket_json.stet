@@ -2,9 +2,9 @@
 import error
 import json { Json }
 import ./ids { Id }
-import ./instants { Instant, Minute }
-import ./split { customer_working_minutes, split_by_office }
-import ./standing { Status }
+import ./instants { Instant, Minute, last_minute }
+import ./split { customer_working_minutes, is_customers_count, split_by_office }
+import ./standing { Status, life_end, standing_in }
 import ./state { State }
 import ./ticket { Action, Event, Ticket }
 import ./timeline { Ending, Stretch, Wait }
@@ -62,7 +62,22 @@ pub data LegJson {
   closed_minutes: Int,
 }
 
+// The office held the ticket throughout, and is charged just the minutes in which it was open.
+spec fn LegJson.is_true_of(self, state: State, ticket: Ticket) -> Bool {
+  (from, until) = (@from.minute(), @until.minute())
+  (every minute in from..until { standing_in(ticket, minute).office == @office })
+    and state.offices.row(@office) is some(calendar)
+    and @working_minutes == calendar.open_count(from, until)
+    and @working_minutes + @closed_minutes == until - from
+}
+
 fn LegJson.of(state: State, leg: Stretch) -> LegJson {
+  claim result.from.minute() == leg.from and result.until.minute() == leg.until
+  claim result.working_minutes + result.closed_minutes == leg.until - leg.from
+  claim every ticket: Ticket {
+    if leg.is_true_of(ticket) { result.is_true_of(state, ticket) }
+  }
+
   split = split_by_office(state, leg.standing.office, leg.from, leg.until)
   LegJson {
     office: leg.standing.office,
@@ -85,7 +100,27 @@ pub data WaitJson {
 
 WaitJson is Json { writes_null = true }
 
+// The customer had been waiting since `from` in each of its minutes, which its legs share out.
+spec fn WaitJson.is_true_of(self, state: State, ticket: Ticket) -> Bool {
+  (from, until) = (@from.minute(), @until.minute())
+  (every minute in from..until { standing_in(ticket, minute).status == :waiting(from) })
+    and @minutes == until - from
+    and @legs.size > 0
+    and @legs[0].from.minute() == from
+    and (every i in 1..@legs.size { @legs[i - 1].until.minute() == @legs[i].from.minute() })
+    and (every leg in @legs { leg.is_true_of(state, ticket) })
+    and @minutes == @legs.sum(leg => leg.working_minutes + leg.closed_minutes)
+    and @office_working_minutes == @legs.sum(leg => leg.working_minutes)
+    and is_customers_count(@customer_working_minutes, state, ticket.customer, from, until)
+}
+
 fn WaitJson.of(state: State, customer: Str, wait: Wait) -> WaitJson {
+  claim result.minutes == wait.until - wait.from
+  claim result.from.minute() == wait.from and result.until.minute() == wait.until
+  claim every ticket: Ticket {
+    if ticket.customer == customer and wait.is_true_of(ticket) { result.is_true_of(state, ticket) }
+  }
+
   legs = wait.legs.map(leg => LegJson.of(state, leg))
   WaitJson {
     from: Instant.start_of(wait.from),
@@ -109,6 +144,13 @@ pub data WithCustomerJson {
 
 WithCustomerJson is Json { writes_null = true }
 
+spec fn WithCustomerJson.is_true_of(self, state: State, ticket: Ticket) -> Bool {
+  (from, until) = (@from.minute(), @until.minute())
+  (every minute in from..until { standing_in(ticket, minute).status is not :waiting(_) })
+    and @minutes == until - from
+    and is_customers_count(@customer_working_minutes, state, ticket.customer, from, until)
+}
+
 fn WithCustomerJson.of(state: State, customer: Str, stretch: Stretch) -> WithCustomerJson {
   Stretch { from, until, .. } = stretch
   WithCustomerJson {
@@ -120,7 +162,6 @@ fn WithCustomerJson.of(state: State, customer: Str, stretch: Stretch) -> WithCus
   }
 }
 
-// The minutes of `waits` and of `with_customer` add up to `minutes`.
 pub data TicketJson is Json {
   id: Text,
   customer: Text,
@@ -134,11 +175,37 @@ pub data TicketJson is Json {
 }
 
 pub fn TicketJson.of(state: State, id: Str, ticket: Ticket, now: Minute) -> TicketJson {
+  // Each minute of its life is shown once, in a wait or else as the customer's.
+  claim result.minutes == life_end(ticket, now) - ticket.opened_at.minute()
+  claim result.minutes
+    == result.waits.sum(wait => wait.minutes) + result.with_customer.sum(part => part.minutes)
+  claim every minute in ticket.opened_at.minute()..life_end(ticket, now) {
+    (any wait in result.waits { wait.from.minute() <= minute < wait.until.minute() })
+      or any part in result.with_customer { part.from.minute() <= minute < part.until.minute() }
+  }
+
+  claim every wait in result.waits { wait.is_true_of(state, ticket) }
+  claim every part in result.with_customer { part.is_true_of(state, ticket) }
+  claim result.office == standing_in(ticket, last_minute).office
+
   stretches = timeline.stretches(ticket, now)
   latest = stretches[stretches.size - 1]
+  waits = timeline.waits(ticket, now)
   with_customer = stretches.filter(
     stretch => stretch.standing.status is not :waiting(_) and stretch.from < stretch.until
   )
+
+  prove with_customer.sum(part => part.until - part.from) + stretches.sum(timeline.waited_in)
+    == stretches.sum(stretch => stretch.until - stretch.from)
+  shown_waits = waits.map(wait => WaitJson.of(state, ticket.customer, wait))
+  shown_parts = with_customer.map(part => WithCustomerJson.of(state, ticket.customer, part))
+  prove shown_waits.sum(wait => wait.minutes) == waits.sum(wait => wait.until - wait.from)
+  prove shown_parts.sum(part => part.minutes) == with_customer.sum(part => part.until - part.from)
+  prove every minute in ticket.opened_at.minute()..life_end(ticket, now) {
+    if standing_in(ticket, minute).status is not :waiting(_) {
+      any part in with_customer { part.from <= minute < part.until }
+    }
+  }
 
   TicketJson {
     id,
@@ -147,8 +214,8 @@ pub fn TicketJson.of(state: State, id: Str, ticket: Ticket, now: Minute) -> Tick
     status: StatusJson.of(latest.standing.status),
     opened_at: ticket.opened_at,
     minutes: latest.until - ticket.opened_at.minute(),
-    waits: timeline.waits(ticket, now).map(wait => WaitJson.of(state, ticket.customer, wait)),
-    with_customer: with_customer.map(part => WithCustomerJson.of(state, ticket.customer, part)),
+    waits: shown_waits,
+    with_customer: shown_parts,
     events: ticket.events.map(event => EventJson.of(event)),
   }
 }

@@ -40,6 +40,10 @@ pub fn stretches(ticket: Ticket, now: Minute) -> List<Stretch> {
     and last.until == life_end(ticket, now)
     and last.standing == standing_in(ticket, last_minute)
     and last.ended_by is none
+  claim every minute in ticket.opened_at.minute()..life_end(ticket, now) {
+    any stretch in result { stretch.from <= minute < stretch.until }
+  }
+
   claim result.sum(stretch => stretch.until - stretch.from)
     == life_end(ticket, now) - ticket.opened_at.minute()
 
@@ -66,6 +70,10 @@ pub fn stretches(ticket: Ticket, now: Minute) -> List<Stretch> {
 
     invariant from == (start.last_change(ticket.events[..seen]) else ticket.opened_at.minute())
     invariant done.sum(stretch => stretch.until - stretch.from) == from - ticket.opened_at.minute()
+
+    invariant every minute in ticket.opened_at.minute()..from {
+      any stretch in done { stretch.from <= minute < stretch.until }
+    }
 
     invariant done.count(is_answered) == start.answers(ticket.events[..seen])
 
@@ -100,6 +108,17 @@ pub type Ending = answered | closed_unanswered | still_waiting
 // A customer's wait for a reply. It has a leg for each turn that an office held it.
 pub data Wait { from: Minute, until: Minute, ending: Ending, legs: List<Stretch> }
 
+// The customer had been waiting since `from` in each of its minutes. The legs make up the whole of
+// it, and each is with the office that held the ticket then.
+pub spec fn Wait.is_true_of(self, ticket: Ticket) -> Bool {
+  (every minute in @from..@until { standing_in(ticket, minute).status == :waiting(@from) })
+    and @legs.size > 0
+    and @legs[0].from == @from
+    and (every i in 1..@legs.size { @legs[i - 1].until == @legs[i].from })
+    and @legs.sum(leg => leg.until - leg.from) == @until - @from
+    and every leg in @legs { leg.is_true_of(ticket) }
+}
+
 pub fn waits(ticket: Ticket, now: Minute) -> List<Wait> {
   // Every minute in which the customer was waiting is in a wait.
   claim every minute in ticket.opened_at.minute()..life_end(ticket, now) {
@@ -110,30 +129,8 @@ pub fn waits(ticket: Ticket, now: Minute) -> List<Wait> {
 
   // No minute is in two, and no other minute is in one.
   claim every i in 1..result.size { result[i - 1].until <= result[i].from }
-  claim every wait in result {
-    every minute in wait.from..wait.until {
-      standing_in(ticket, minute).status == :waiting(wait.from)
-    }
-  }
-
+  claim every wait in result { wait.is_true_of(ticket) }
   claim result.sum(wait => wait.until - wait.from) == stretches(ticket, now).sum(waited_in)
-
-  // Each leg is with the office that held the ticket in its minutes.
-  claim every wait in result {
-    every leg in wait.legs {
-      wait.from <= leg.from and leg.until <= wait.until and leg.is_true_of(ticket)
-    }
-  }
-
-  // The offices' legs make up the whole wait, and the clock runs from the first of them.
-  claim every wait in result { wait.legs.size > 0 and wait.legs[0].from == wait.from }
-  claim every wait in result {
-    every i in 1..wait.legs.size { wait.legs[i - 1].until == wait.legs[i].from }
-  }
-
-  claim every wait in result {
-    wait.legs.sum(leg => leg.until - leg.from) == wait.until - wait.from
-  }
 
   // Only a reply answers a wait, and only a closing ends one unanswered.
   claim every wait in result {
