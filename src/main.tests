@@ -155,6 +155,33 @@ test "a wait is split by who held the request and whether they were open" {
   })
 }
 
+test "a customer's next message starts a new wait, and so does a reopening" {
+  with_offices(() => {
+    expect open("1", "apia", "2027-02-22T09:00:00+13:00").status() == 201
+    for (kind, hour, status) in [
+      ("reopening", 10, "waiting"),
+      ("reply", 11, "answered"),
+      ("reopening", 12, "answered"),
+      ("customer_message", 13, "waiting"),
+      ("acknowledgment", 14, "waiting"),
+      ("closing", 16, "closed"),
+      ("reopening", 17, "waiting"),
+      ("reply", 21, "answered"),
+    ] {
+      expect post("1", kind, "2027-02-22T{hour}:00:00+13:00").status() == 201
+      expect desk().get("/requests/1").text_at("status") == status
+    }
+
+    shown = desk().get("/requests/1")
+    expect List.filled_by(shown.int_at("waits.size"), index => {
+      "{shown.int_at("waits.{index}.minutes")} {shown.text_at("waits.{index}.ending")}"
+    }) == ["120 answered", "180 closed_unanswered", "240 answered"]
+
+    expect shown.text_at("with_customer.0.status") == "answered"
+    expect shown.text_at("with_customer.1.status") == "closed"
+  })
+}
+
 test "a wait grows with the clock, and a calendar that's supplied later applies to all of it" {
   with_offices(() => {
     expect open("1", "apia", "2027-03-01T16:00:00+13:00").status() == 201

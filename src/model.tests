@@ -83,6 +83,7 @@ pub data Life {
   waits: List<ModelWait> = [],
   customer_minutes: List<Int> = [],
   handoffs: List<ModelHandoff> = [],
+  is_closed: Bool = false,
 }
 
 fn Story.wait_from(self, minute: Int, office: Str) -> ModelWait {
@@ -127,7 +128,7 @@ pub fn live(story: Story) -> Life {
 
   if current is some(wait) { life.waits.push(wait) }
   if is_closed { life.customer_minutes.retain(minute => minute < last_change) }
-  life
+  Life { ..life, is_closed }
 }
 
 // When the wait would have been answered if `office` had also opened at `hour`.
