@@ -2,6 +2,9 @@
 import json { Json }
 import ./instants { Minute }
 import ./period { Period }
+import ./shares { Share }
+import ./standing { Standing, life_end }
+import ./ticket { Ticket }
 import ./split { customer_working_minutes, split_by_office }
 import ./state { State }
 import ./timeline { Wait }
@@ -21,6 +24,8 @@ fn Tally.add(edit self, state: State, office: Str, customer: Str, from: Minute, 
   claim @minutes == old @minutes + until - from
   claim state.offices.row(office) is some(calendar)
     and @working_minutes == old @working_minutes + calendar.open_count(from, until)
+  claim @working_minutes + @closed_minutes
+    == old @working_minutes + old @closed_minutes + until - from
 
   split = split_by_office(state, office, from, until)
   @minutes += until - from
@@ -45,37 +50,85 @@ pub data OfficeTotals {
 pub data Totals is Json { offices: List<OfficeTotals>, with_customer_minutes: Int }
 
 pub fn Totals.of(state: State, period: Period, now: Minute) -> Totals {
-  var offices = Map.of(state.offices.all().keys(), id => (id, OfficeTotals { office: id }))
-  var with_customer_minutes = 0
-  period.each_ticket(state, (_, ticket) => {
-    for stretch in timeline.stretches(ticket, now) {
-      part = period.overlap(stretch.from, stretch.until) else continue
-      office = stretch.standing.office
-      if stretch.standing.status is :waiting(_) {
-        offices[office].held.add(state, office, ticket.customer, part.from, part.until)
-      } else {
-        with_customer_minutes += part.until - part.from
-      }
-    }
+  var ledger = Ledger {
+    offices: Map.of(state.offices.all().keys(), id => (id, OfficeTotals { office: id })),
+  }
 
-    for wait in timeline.waits(ticket, now) {
-      count_wait(edit offices, state, period, ticket.customer, wait)
-    }
-  })
-
-  Totals { offices: offices.values(), with_customer_minutes }
+  period.each_ticket(state, (_, ticket) => ledger.add_ticket(state, period, ticket, now))
+  Totals { offices: ledger.offices.values(), with_customer_minutes: ledger.with_customer_minutes }
 }
 
-fn count_wait(
-  edit offices: Map<Text, OfficeTotals>,
-  state: State,
-  period: Period,
-  customer: Str,
-  wait: Wait,
-) {
+// The totals so far.
+data Ledger { offices: Map<Text, OfficeTotals>, with_customer_minutes: Int = 0 }
+
+spec fn Ledger.minutes(self, share: Share) -> Int {
+  match share {
+    :everyones => @offices.values().sum(totals => totals.held.minutes) + @with_customer_minutes
+    :customers => @with_customer_minutes
+    :held(office) => @offices.get(office)?.held.minutes else 0
+    :working(office) => @offices.get(office)?.held.working_minutes else 0
+    :closed(office) => @offices.get(office)?.held.closed_minutes else 0
+  }
+}
+
+fn Ledger.add_ticket(edit self, state: State, period: Period, ticket: Ticket, now: Minute) {
+  claim every share: Share {
+    @minutes(share)
+      == (old self).minutes(share) + share.up_to(state, period, ticket, life_end(ticket, now))
+  }
+
+  stretches = timeline.stretches(ticket, now)
+  for seen, stretch in stretches {
+    spec reached = stretches.get(seen)?.from else life_end(ticket, now)
+
+    invariant ticket.opened_at.minute() <= reached
+    invariant every share: Share {
+      @minutes(share) == (old self).minutes(share) + share.up_to(state, period, ticket, reached)
+    }
+
+    spec from = max(period.from, stretch.from)
+    spec until = min(period.until, stretch.until)
+    prove every share: Share {
+      share.up_to(state, period, ticket, stretch.until)
+        == share.up_to(state, period, ticket, stretch.from)
+          + if from < until { share.of_part(state, stretch.standing, from, until) } else { 0 }
+    } by {
+      shares.grows_by_stretch(share, state, period, ticket, stretch)
+    }
+
+    part = period.overlap(stretch.from, stretch.until) else continue
+    @add_part(state, ticket.customer, stretch.standing, part)
+  }
+
+  for wait in timeline.waits(ticket, now) {
+    invariant every share: Share {
+      @minutes(share)
+        == (old self).minutes(share) + share.up_to(state, period, ticket, life_end(ticket, now))
+    }
+
+    @count_wait(state, period, ticket.customer, wait)
+  }
+}
+
+fn Ledger.add_part(edit self, state: State, customer: Str, standing: Standing, part: Period) {
+  claim every share: Share {
+    @minutes(share)
+      == (old self).minutes(share) + share.of_part(state, standing, part.from, part.until)
+  }
+
+  if standing.status is :waiting(_) {
+    @offices[standing.office].held.add(state, standing.office, customer, part.from, part.until)
+  } else {
+    @with_customer_minutes += part.until - part.from
+  }
+}
+
+fn Ledger.count_wait(edit self, state: State, period: Period, customer: Str, wait: Wait) {
+  claim every share: Share { @minutes(share) == (old self).minutes(share) }
+
   // This is the last leg of a wait that ended in time, and otherwise the one that was under way.
   last_leg = wait.legs.last_where(leg => leg.from < period.until) else return
-  edit totals = offices[last_leg.standing.office]
+  edit totals = @offices[last_leg.standing.office]
   ending = if wait.until < period.until { wait.ending } else { :still_waiting }
   match ending {
     :still_waiting => totals.still_waiting += 1
