@@ -1,5 +1,6 @@
 // The time that a report covers.
-import ./instants { Minute }
+import ./instants { Minute, last_minute }
+import ./standing { life_end }
 import ./state { State }
 import ./ticket { Ticket }
 
@@ -19,10 +20,38 @@ pub fn Period.overlap(self, from: Minute, until: Minute) -> Period? {
   if start < end { Period { from: start, until: end } } else { none }
 }
 
+// Whether the ticket wasn't closed for good before this period.
+pub spec fn Period.may_have(self, ticket: Ticket) -> Bool { @from <= life_end(ticket, last_minute) }
+
+// Returns, in order, the id of each ticket that wasn't closed for good before this period.
+pub fn Period.ticket_ids(self, state: State) -> List<Text> {
+  claim identical(result, state.tickets.entries().filter(row => @may_have(row.1)).map(row => row.0))
+
+  var ids = state.tickets.all_by(it => it.life_ends).from(@from).keys()
+  prove every id in ids { state.tickets.row(id) is some(ticket) and @may_have(ticket) }
+  prove every id: Text {
+    if state.tickets.row(id) is some(ticket) and @may_have(ticket) { ids.has(id) }
+  }
+
+  // An index may list a row under several keys, and no report may count a ticket twice.
+  ids.sort()
+  ids.dedup()
+  spec wanted = state.tickets.entries().filter(row => @may_have(row.1)).map(row => row.0)
+  prove every id in ids { wanted.has(id) }
+  prove every id in wanted { ids.has(id) }
+  prove wanted.strictly_sorted((a, b) => a < b)
+  prove ids.strictly_sorted((a, b) => a < b)
+  proof same_members_sorted(ids, wanted, (a, b) => a < b)
+  ids
+}
+
 // Visits each ticket whose life reaches into this period.
 pub fn Period.each_ticket(self, state: State, visit: fn(Str, Ticket)) {
-  for row in state.tickets.all_by(it => it.life_ends).from(@from) {
-    ticket = row.value()
-    if ticket.opened_at.minute() < @until { visit(row.key(), ticket) }
-  }
+  for id in @ticket_ids(state) { @visit_ticket(state, id, ticket => visit(id, ticket)) }
+}
+
+// Visits one of `ticket_ids`, unless it was opened after this period.
+pub inline fn Period.visit_ticket(self, state: State, id: Str, visit: fn(Ticket)) {
+  state.tickets.read(id, ticket => if ticket.opened_at.minute() < @until { visit(ticket) })
+    else panic("an index only lists stored rows")
 }

@@ -100,3 +100,35 @@ pub proof fn grows_by_stretch(
     counts_at_once(share, state, ticket, stretch.standing, from, until)
   }
 }
+
+pub spec fn Share.of_id(self, state: State, period: Period, id: Text, now: Minute) -> Int {
+  ticket = state.tickets.row(id) else return 0
+  @up_to(state, period, ticket, life_end(ticket, now))
+}
+
+pub proof fn skipped_tickets_add_nothing(
+  share: Share,
+  state: State,
+  period: Period,
+  ids: [Text],
+  now: Minute,
+) {
+  spec rows = state.tickets.entries()
+  spec kept = rows.filter(row => period.may_have(row.1))
+
+  require identical(ids, kept.map(row => row.0))
+
+  claim ids.sum(id => share.of_id(state, period, id, now)) == share.total(state, period, now)
+
+  prove ids.sum(id => share.of_id(state, period, id, now))
+    == kept.sum(row => share.up_to(state, period, row.1, life_end(row.1, now)))
+  prove every row in rows {
+    period.may_have(row.1) or share.up_to(state, period, row.1, life_end(row.1, now)) == 0
+  }
+
+  filter_sum(
+    rows,
+    row => period.may_have(row.1),
+    row => share.up_to(state, period, row.1, life_end(row.1, now)),
+  )
+}

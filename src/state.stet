@@ -4,6 +4,7 @@ import server/store
 import ./access { manager_role }
 import ./calendar { Calendar }
 import ./instants { last_minute }
+import ./standing { life_end }
 import ./ticket { Ticket }
 import ./timeline
 
@@ -24,6 +25,10 @@ pub data TicketIndexes { life_ends: store.Index<Int> }
 
 TicketIndexes is store.Indexes<Text, Ticket> {
   fn add_keys(edit self, _id: Text, ticket: Ticket) {
+    claim every key: Int {
+      @life_ends.has(key) == ((old @life_ends).has(key) or key == life_end(ticket, last_minute))
+    }
+
     stretches = timeline.stretches(ticket, now: last_minute)
     @life_ends.add(stretches[stretches.size - 1].until)
   }

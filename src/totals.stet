@@ -50,16 +50,41 @@ pub data OfficeTotals {
 pub data Totals is Json { offices: List<OfficeTotals>, with_customer_minutes: Int }
 
 pub fn Totals.of(state: State, period: Period, now: Minute) -> Totals {
+  // Each minute of every request that's in the period is counted once.
+  claim result.offices.sum(totals => totals.held.minutes) + result.with_customer_minutes
+    == Share.everyones.total(state, period, now)
+
+  // It's given to its owner, and is only working time if that office was open.
+  claim result.with_customer_minutes == Share.customers.total(state, period, now)
+  claim every totals in result.offices {
+    totals.held.minutes == Share.held(totals.office).total(state, period, now)
+      and totals.held.working_minutes == Share.working(totals.office).total(state, period, now)
+      and totals.held.closed_minutes == Share.closed(totals.office).total(state, period, now)
+  }
+
   var ledger = Ledger {
     offices: Map.of(state.offices.all().keys(), id => (id, OfficeTotals { office: id })),
   }
 
-  period.each_ticket(state, (_, ticket) => ledger.add_ticket(state, period, ticket, now))
+  ids = period.ticket_ids(state)
+  for seen, id in ids {
+    invariant every share: Share {
+      ledger.minutes(share) == ids[..seen].sum(each => share.of_id(state, period, each, now))
+    }
+
+    period.visit_ticket(state, id, ticket => ledger.add_ticket(state, period, ticket, now))
+  }
+
+  prove every share: Share { ledger.minutes(share) == share.total(state, period, now) } by {
+    shares.skipped_tickets_add_nothing(share, state, period, ids, now)
+  }
+
   Totals { offices: ledger.offices.values(), with_customer_minutes: ledger.with_customer_minutes }
 }
 
 // The totals so far.
-data Ledger { offices: Map<Text, OfficeTotals>, with_customer_minutes: Int = 0 }
+type Ledger { offices: Map<Text, OfficeTotals>, with_customer_minutes: Int = 0 }
+  claim every id, totals in @offices { totals.office == id }
 
 spec fn Ledger.minutes(self, share: Share) -> Int {
   match share {
