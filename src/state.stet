@@ -34,6 +34,18 @@ TicketIndexes is store.Indexes<Text, Ticket> {
   }
 }
 
+spec fn State.knows_every_office(self) -> Bool {
+  every id: Text {
+    if @tickets.row(id) is some(ticket) {
+      @offices.row(ticket.first_office) is not none and every event in ticket.events {
+        if event.action is :handoff(to) { @offices.row(to) is not none }
+      }
+    }
+  }
+}
+
+pub proof fn a_new_state_knows_every_office() { claim State {}.knows_every_office() }
+
 pub State is saved_state.Stored {
   fn rules(before: State, after: State, edit tx: Tx) {
     // A new table won't compile until it's listed here.
@@ -41,7 +53,8 @@ pub State is saved_state.Stored {
 
     by_manager = offices.all_changes(before.offices, (_, _, _) => tx.role >= manager_role)
       and customers.all_changes(before.customers, (_, _, _) => tx.role >= manager_role)
-    tx.guard_rule("only a manager changes a calendar", by_manager)
+    kept_by_manager = tx.keeps_rule("only a manager changes a calendar", by_manager)
+    proved require kept_by_manager
 
     offices_stay = offices.all_changes(before.offices, (_, _, office) => office is not none)
     kept_offices = tx.keeps_rule("an office is never removed", offices_stay)
@@ -53,13 +66,17 @@ pub State is saved_state.Stored {
     })
 
     tx.guard_rule("only an office with a calendar holds a request", offices_exist)
+    if not tx.skips_proof {
+      proved require if before.knows_every_office() { offices_exist and after.knows_every_office() }
+    }
 
     history_stays = tickets.all_changes(before.tickets, (_, old_ticket, new_ticket) => {
       earlier = old_ticket else return true
       new_ticket is some(later) and later.continues(earlier)
     })
 
-    tx.guard_rule("what was posted is never removed or rewritten", history_stays)
+    kept_history = tx.keeps_rule("what was posted is never removed or rewritten", history_stays)
+    proved require kept_history
 
     tx.guard_rule(
       "there are at most 1,000 offices",

@@ -22,6 +22,7 @@ fn ticket_with(customer: Str, office: Str, actions: [Action]) -> Ticket {
 fn is_allowed(role: Int, make_edit: fn(edit State)) -> Bool {
   var before = State {}
   before.offices.put("apia", never_open())
+  before.offices.put("pago-pago", never_open())
   before.tickets.put("1", ticket_with("sina", "apia", [:reply, :closing]))
   var after = copy before, tx = saved_state.fake_tx("someone", Moment.epoch(), role)
   make_edit(edit after)
@@ -44,8 +45,8 @@ fn add_offices(edit state: State, count: Int) {
 }
 
 test "there are at most 1,000 offices" {
-  expect is_allowed(manager_role, state => add_offices(edit state, 999))
-  expect not is_allowed(manager_role, state => add_offices(edit state, 1_000))
+  expect is_allowed(manager_role, state => add_offices(edit state, 998))
+  expect not is_allowed(manager_role, state => add_offices(edit state, 999))
 }
 
 fn may_save(id: Str, ticket: Ticket) -> Bool {
@@ -63,5 +64,6 @@ test "what was posted is never removed or rewritten" {
   expect not may_save("1", ticket_with("sina", "apia", [:reply]))
   expect not may_save("1", ticket_with("sina", "apia", [:closing, :reply]))
   expect not may_save("1", ticket_with("tavita", "apia", [:reply, :closing]))
+  expect not may_save("1", ticket_with("sina", "pago-pago", [:reply, :closing]))
   expect not is_allowed(manager_role, state => state.tickets.remove("1"))
 }
