@@ -42,6 +42,7 @@ SPEC.md is silent on these. Each has the answer that the program gives today.
   offset and of hours have to be listed in order. An hour that the clock repeats is worked twice.
 - An id is 1 to 100 ASCII letters, digits or `-_.@+`, and doesn't start with a dot. Case matters.
 - Offices, customers' calendars and requests are never removed. To retire an office, end its hours.
-- There may be 1,000 offices, and 1,000 events in a request, where the thousandth must be a closing. A
-  calendar may have 8 shifts a day, 200 changes of offset, 100 changes of hours and 2,000 holidays. A
-  page of handoffs has 100 unless `limit` asks for up to 1,000.
+- A request may have 1,000 events. The thousandth must be a closing, no earlier than any of the
+  others, so that a full request isn't left waiting.
+- There may be 1,000 offices. A calendar may have 8 shifts a day, 200 changes of offset, 100 changes of
+  hours and 2,000 holidays. A page of handoffs has 100 unless `limit` asks for up to 1,000.

@@ -34,14 +34,28 @@ pub fn Ticket.new(customer: Str, first_office: Str, opened_at: Instant) -> Ticke
 
 pub type Refusal = before_opening | too_many_events
 
-// The last place is kept for a closing, so that a ticket can't be left waiting for ever.
-fn Ticket.has_room_for(self, action: Action) -> Bool {
-  @events.size < if action is :closing { max_events } else { max_events - 1 }
+// The last place is kept for a closing that no event follows, so that a ticket can't be left
+// waiting for ever.
+fn Ticket.has_room_for(self, event: Event) -> Bool {
+  is_final = event.action is :closing and @events.all(it => it.at.micros <= event.at.micros)
+  @events.size < if is_final { max_events } else { max_events - 1 }
 }
 
 // Puts the event in its place in time, after any that happened at the same instant.
 pub fn Ticket.record(edit self, event: Event) {
-  claim fails == (event.at.micros < @opened_at.micros or not (old self).has_room_for(event.action))
+  claim fails == (event.at.micros < @opened_at.micros or not (old self).has_room_for(event))
+  claim if @opened_at.micros <= event.at.micros and old @events.size < 999 { succeeds }
+
+  // A ticket that can take no more events ends with its closing, and one that doesn't can be
+  // closed.
+  claim if succeeds {
+    @events.size < 1_000 or (@events.size == 1_000 and @events[999].action is :closing)
+  }
+
+  claim if fails and event.action is :closing and @events.size < 1_000 {
+    event.at.micros < (@events.last()?.at else @opened_at).micros
+  }
+
   claim if fails { identical(self, old self) }
   claim if succeeds { is_permutation(@events, old @events + [event]) }
   claim if succeeds {
@@ -52,7 +66,7 @@ pub fn Ticket.record(edit self, event: Event) {
   claim if succeeds { @continues(old self) }
 
   if event.at.micros < @opened_at.micros { fail Refusal.before_opening }
-  if not @has_room_for(event.action) { fail Refusal.too_many_events }
+  if not @has_room_for(event) { fail Refusal.too_many_events }
   position = @events.partition_point(earlier => earlier.at.micros <= event.at.micros)
   prove @events[..position].count(it => it.at.micros <= event.at.micros) == position
   prove @events[position..].count(it => it.at.micros <= event.at.micros) == 0

@@ -27,3 +27,10 @@ test "a full ticket can still be closed" {
   expect ticket.record(at("11:00:00", :closing)) succeeds
   expect ticket.record(at("11:00:00", :closing)) fails Refusal.too_many_events
 }
+
+test "a late closing can't take the last place, which would leave the ticket waiting for ever" {
+  var ticket = opened()
+  for _ in 0..999 { ticket.record(at("10:00:00", :customer_message)) }
+  expect ticket.record(at("09:59:59", :closing)) fails Refusal.too_many_events
+  expect ticket.record(at("10:00:00", :closing)) succeeds
+}
