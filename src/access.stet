@@ -19,6 +19,15 @@ pub fn Callers.from_settings() -> Callers {
 }
 
 pub fn Callers.sign_in(self, request: http.SignInRequest) -> auth.SignIn<Text> {
+  // Only a listed token signs anyone in, and only a manager's gives that role.
+  claim if result is :known(caller) {
+    any auth.verify_token(_, tokens) returned proof_of_owner {
+      proof_of_owner is not none
+        and (identical(tokens, @managers)
+          or (identical(tokens, @desks) and caller.role < manager_role))
+    }
+  }
+
   if auth.verify_token(request.bearer(), @managers) is some(manager) {
     return auth.by_proof(manager, manager_role)
   }

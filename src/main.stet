@@ -14,6 +14,15 @@ import ./state { database }
 import ./ticket_routes
 
 fn add_routes(edit router: http.Router<Text>) {
+  // A stranger can only ask whether the server is up, and only a manager can ask for a report.
+  claim before http.Router.adds(_, route, _) {
+    route.entry is :credential | :staff or route.text == "GET /healthz"
+  }
+
+  claim before http.Router.adds(_, route, _) {
+    if route.text.starts_with("GET /reports/") { route.entry is :staff }
+  }
+
   calendar_routes.add_routes(edit router)
   ticket_routes.add_routes(edit router)
   report_routes.add_routes(edit router)

@@ -3,7 +3,10 @@ import json
 import tasks
 import server/access_test { Customer }
 import server/request_search
-import server/scenarios { Reply, TestClient, anonymous, as_user, kill, move_clock, start }
+import server/scenarios {
+  Reply, TestClient, anonymous, as_user, kill, move_clock, run_command, start,
+}
+import server/two_worlds
 import ./samples { nine_to_five }
 
 with scenarios
@@ -362,6 +365,34 @@ test "a stranger sees nothing" {
       expect stranger.post("/requests", "\{}").status() == 401
       expect stranger.post("/requests/1/events", "\{}").status() == 401
     }
+  })
+}
+
+test "a stranger can't tell what has been stored" {
+  two_worlds.run(with_offices, worlds => {
+    _ = worlds.secretly(
+      owner: manager(),
+      outsiders: [anonymous(), as_user("guest").with_header("authorization", "Bearer a-guess")],
+      () => {
+        _ = manager().put("/customers/sina", nine_to_five("-11:00"))
+        open("sinas-request", "apia", "2027-02-22T09:00:00Z")
+      },
+    )
+  })
+}
+
+test "a help desk that has a manager's name is still a help desk" {
+  scenarios.run(main, settings: ["DESK_TOKENS=manager:[REDACTED]", tokens[1]], () => {
+    expect desk().put("/offices/apia", nine_to_five("+13:00")).status() == 403
+    expect desk().get("/reports/totals").status() == 403
+    expect manager().get("/reports/totals").status() == 200
+  })
+}
+
+test "the server won't start if a help desk has a manager's token" {
+  scenarios.run(main, autostart: false, settings: tokens, () => {
+    ended = run_command("DESK_TOKENS=desk:[REDACTED]")
+    expect ended.exit_code == 2 and ended.stderr.contains("a help desk has a manager's token")
   })
 }
 
