@@ -86,3 +86,26 @@ test "the next opening is after the weekend and the clock change" {
   expect auckland().next_opening(friday, end) == monday
   expect auckland().next_opening(friday, monday) is none
 }
+
+// Whether a calendar may have this field, with that many items in its list.
+fn may_have(field: Str, count: Int, item: fn(Int) -> Text) -> Bool {
+  list = List.filled_by(count, item).join(",")
+  json.try_decode<Calendar>(nine_to_five("+13:00", "\"{field}\":[{list}],")) is not none
+}
+
+fn date(days: Int) -> Text { "{time.Date.from_day_number(20_000 + days)}" }
+
+test "a calendar's lists may reach their limits, and not pass them" {
+  over = each(0, 1)
+  expect may_have("holidays", 2_000 + over, days => "\"{date(days)}\"") == (over == 0)
+  expect may_have("hours_changes", 100 + over, days => {
+    "\{\"from\":\"{date(days)}\",\"hours\":\{}}"
+  }) == (over == 0)
+
+  expect may_have("offset_changes", 200 + over, days => {
+    "\{\"at\":\"{date(days)}T00:00:00Z\",\"utc_offset\":\"+12:00\"}"
+  }) == (over == 0)
+
+  shifts = List.filled(8 + over, `"09:00-17:00"`).join(",")
+  expect (json.try_decode<Week>("\{\"monday\":[{shifts}]}") is not none) == (over == 0)
+}

@@ -17,4 +17,10 @@ test is_id {
   ""                => false
   ".."              => false
   "a/b"             => false
+  ".a"              => false
+  "A_9+z"           => true
+  "fa'afetai"       => false
+  "māori"           => false
 }
+
+expect is_id("a".repeat(100)) and not is_id("a".repeat(101))

@@ -125,6 +125,15 @@ test "an event needs a request, a time in that request's life, and for a handoff
   })
 }
 
+test "a help desk's clock may be five minutes ahead, and no more" {
+  with_offices(() => {
+    expect open("1", "apia", "2027-02-22T09:00:00Z").status() == 201
+    expect refusal(post("1", "reply", "{Clock.now() + 5m + 2s}")) == "400 in_the_future"
+    expect post("1", "reply", "{Clock.now() + 5m - 2s}").status() == 201
+    expect desk().get("/requests/1").int_at("events.size") == 1
+  })
+}
+
 // Sina, in Pago Pago, writes on Thursday afternoon, which is Friday in Apia. Apia hands her on
 // after Pago Pago has closed, and Pago Pago answers on its Friday, which is Apia's Saturday.
 fn post_sinas_request() {
@@ -272,6 +281,10 @@ test "handoffs to a closed office are listed, with why it was closed and when it
     page = manager().get("/reports/closed-handoffs?skip=1&limit=1")
     expect page.int_at("total") == 3 and page.int_at("handoffs.size") == 1
     expect page.text_at("handoffs.0.to") == "suva"
+    for limit in [0, 1_001] {
+      expect manager().get("/reports/closed-handoffs?limit={limit}").text_at("field") == "limit"
+    }
+
     expect manager().get("/reports/closed-handoffs?skip=9").int_at("handoffs.size") == 0
     expect manager().get("/reports/closed-handoffs?from=2027-02-09T00:00:00Z").int_at("total") == 1
     expect desk().get("/reports/closed-handoffs").status() == 403

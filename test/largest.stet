@@ -1,5 +1,5 @@
 // Sends the built server the largest calendars and the longest history that it allows, kills it,
-// and asks the restarted server for each report.
+// and asks the restarted server for each report. Then it checks that no more is accepted.
 import exec
 import json
 import settings
@@ -70,6 +70,23 @@ fn post_longest_history(api: web.Client) {
   }
 }
 
+// Sends a request that has to be refused with 409, for a reason that has these words.
+fn expect_conflict(api: web.Client, method: Str, path: Url, body: Str, words: Str) {
+  sent = api.send(path, web.Request { method, body: :bytes("application/json", body) })
+  :response(reply) = sent else panic("the server didn't answer")
+  if reply.status != 409 or not reply.body.contains(words) { panic("a limit wasn't kept") }
+}
+
+fn go_past_the_limits(api: web.Client) {
+  closing = json.object().put("kind", "closing").put("at", days_in(1_001)).finish()
+  expect_conflict(api, "POST", "/requests/1/events", closing, "too_many_events")
+
+  never_open = `{"utc_offset":"+00:00","hours":{}}`
+  for number in office_ids.size..1_000 { send(api, "PUT", "/offices/{number}", never_open) }
+  expect_conflict(api, "PUT", "/offices/suva", never_open, "too many offices")
+  send(api, "PUT", "/offices/999", `{"utc_offset":"+01:00","hours":{}}`)
+}
+
 fn main() {
   url = settings.url("URL") else panic("URL isn't set")
   api = web.Client { site: web.site(url), auth: web.bearer_from_secret(token, url) }
@@ -96,9 +113,13 @@ fn main() {
 
   handoffs = json.parse(api.get("/reports/closed-handoffs?limit=1000").body)
   if handoffs.at("total").int() != 998 { panic("a handoff is missing") }
+  if handoffs.at("handoffs").items().count() != 998 { panic("the largest page is short") }
+  first_page = json.parse(api.get("/reports/closed-handoffs").body)
+  if first_page.at("handoffs").items().count() != 100 { panic("the usual page isn't 100") }
 
   advice = json.parse(api.get("/reports/opening-hour").body)
   if advice.at("best").at("minutes_saved").int() <= 0 { panic("no hour was suggested") }
 
+  go_past_the_limits(api)
   if exec.stop(server, :term, 10s) is not :exited(0) { panic("the server didn't stop cleanly") }
 }
