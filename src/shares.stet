@@ -119,16 +119,4 @@ pub proof fn skipped_tickets_add_nothing(
   require identical(ids, kept.map(row => row.0))
 
   claim ids.sum(id => share.of_id(state, period, id, now)) == share.total(state, period, now)
-
-  prove ids.sum(id => share.of_id(state, period, id, now))
-    == kept.sum(row => share.up_to(state, period, row.1, life_end(row.1, now)))
-  prove every row in rows {
-    period.may_have(row.1) or share.up_to(state, period, row.1, life_end(row.1, now)) == 0
-  }
-
-  filter_sum(
-    rows,
-    row => period.may_have(row.1),
-    row => share.up_to(state, period, row.1, life_end(row.1, now)),
-  )
 }

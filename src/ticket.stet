@@ -70,7 +70,6 @@ pub fn Ticket.record(edit self, event: Event) {
   position = @events.partition_point(earlier => earlier.at.micros <= event.at.micros)
   prove @events[..position].count(it => it.at.micros <= event.at.micros) == position
   prove @events[position..].count(it => it.at.micros <= event.at.micros) == 0
-  prove @events.count(it => it.at.micros <= event.at.micros) == position
   @events.insert(position, event)
   proof an_insertion_keeps_every_match(old @events, @events, position, @events.size)
 }

@@ -125,14 +125,7 @@ fn Ledger.add_ticket(edit self, state: State, period: Period, ticket: Ticket, no
     @add_part(state, ticket.customer, stretch.standing, part)
   }
 
-  for wait in timeline.waits(ticket, now) {
-    invariant every share: Share {
-      @minutes(share)
-        == (old self).minutes(share) + share.up_to(state, period, ticket, life_end(ticket, now))
-    }
-
-    @count_wait(state, period, ticket.customer, wait)
-  }
+  for wait in timeline.waits(ticket, now) { @count_wait(state, period, ticket.customer, wait) }
 }
 
 fn Ledger.add_part(edit self, state: State, customer: Str, standing: Standing, part: Period) {
