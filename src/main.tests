@@ -149,6 +149,8 @@ test "a wait is split by who held the request and whether they were open" {
   with_offices(() => {
     post_sinas_request()
     shown = desk().get("/requests/1")
+    expect shown.text_at("id") == "1" and shown.text_at("customer") == "sina"
+    expect shown.text_at("opened_at") == "2027-02-19T03:00:00Z"
     expect shown.text_at("status") == "closed" and shown.text_at("office") == "pago-pago"
     expect shown.int_at("minutes") == 1200 and shown.int_at("waits.size") == 1
     expect shown.text_at("waits.0.ending") == "answered"
@@ -207,6 +209,7 @@ test "a wait grows with the clock, and a calendar that's supplied later applies 
     expect shown.int_at("waits.0.minutes") == 1080
     expect shown.int_at("waits.0.office_working_minutes") == 120
     expect shown.int_at("waits.0.customer_working_minutes") == 60  // She wrote on her Sunday.
+    expect manager().get("/reports/totals").int_at("offices.0.held.minutes") == 1080
   })
 }
 
@@ -287,6 +290,7 @@ test "handoffs to a closed office are listed, with why it was closed and when it
 
     expect manager().get("/reports/closed-handoffs?skip=9").int_at("handoffs.size") == 0
     expect manager().get("/reports/closed-handoffs?from=2027-02-09T00:00:00Z").int_at("total") == 1
+    expect manager().get("/reports/closed-handoffs?until=2027-02-09T00:00:00Z").int_at("total") == 2
     expect desk().get("/reports/closed-handoffs").status() == 403
   })
 }
@@ -302,6 +306,8 @@ test "a manager is told the opening hour that would help most" {
       == `{"office":"pago-pago","weekday":"thursday","hours":"18:00-19:00","minutes_saved":900,"waits_shortened":1}`
     expect advice.int_at("by_office.size") == 1
     expect manager().get("/reports/opening-hour?from=2027-02-20T00:00:00Z").json_at("best")
+      == "null"
+    expect manager().get("/reports/opening-hour?until=2027-02-19T20:45:00Z").json_at("best")
       == "null"
     expect desk().get("/reports/opening-hour").status() == 403
   })

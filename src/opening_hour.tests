@@ -1,6 +1,6 @@
 import ./instants { first_minute, last_minute }
 import ./samples { apia, auckland, history, nine_to_five, pago_pago, read_calendar }
-import ./ticket { Ticket }
+import ./ticket { Action, Ticket }
 
 fn state_with(tickets: [Ticket]) -> State {
   var state = State {}
@@ -51,6 +51,25 @@ test "the extra hour isn't worked on a holiday" {
   var state = state_with([ticket])
   state.offices.put("apia", read_calendar(nine_to_five("+13:00", `"holidays":["2027-02-22"],`)))
   expect advice(state) == ["apia tuesday 00:00-01:00: 540 in 1"]
+}
+
+test "a holiday takes the extra hour out of just its own week" {
+  // Had the hour been worked on the second Friday too, the reply would have come that evening.
+  ticket = history("apia", "2027-02-05T17:00:00+13:00", [("2027-02-15T10:30:00+13:00", :reply)])
+  var state = state_with([ticket])
+  state.offices.put("apia", read_calendar(nine_to_five("+13:00", `"holidays":["2027-02-12"],`)))
+  jobs = timeline.waits(ticket, last_minute)[0].legs.map(leg => Job.of(state, leg))
+  friday_at_five = 4 * 24 + 17
+  expect replay.minutes_saved(state, jobs, "apia", friday_at_five) == 60
+}
+
+test "offices are listed by the minutes saved, and then by id" {
+  events: List<(Str, Action)> = [("2027-02-22T09:20:00+13:00", :reply)]
+  in_auckland = history("auckland", "2027-02-19T16:50:00+13:00", events)
+  expect advice(state_with([in_auckland, late_on_friday()]))
+    == ["apia friday 17:00-18:00: 3840 in 1", "auckland friday 17:00-18:00: 3840 in 1"]
+  expect advice(state_with([late_on_friday(), in_auckland, in_auckland]))
+    == ["auckland friday 17:00-18:00: 7680 in 2", "apia friday 17:00-18:00: 3840 in 1"]
 }
 
 test "no hour is suggested without an answered wait that ran into closed time" {
