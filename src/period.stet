@@ -36,6 +36,8 @@ pub fn Period.ticket_ids(self, state: State) -> List<Text> {
   // An index may list a row under several keys, and no report may count a ticket twice.
   ids.sort()
   ids.dedup()
+
+  // Two sorted lists with the same ids and no repeats are the same list.
   spec wanted = state.tickets.entries().filter(row => @may_have(row.1)).map(row => row.0)
   prove every id in ids { wanted.has(id) }
   prove every id in wanted { ids.has(id) }

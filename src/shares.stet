@@ -1,4 +1,5 @@
-// What the totals mean, a minute at a time. Only claims use this.
+// What the totals mean, a minute at a time, and the lemmas that tie that to src/totals.stet. Only
+// claims and proofs use this.
 import ./instants { Minute, last_minute }
 import ./period { Period }
 import ./standing { Standing, life_end, standing_in }

@@ -34,6 +34,7 @@ TicketIndexes is store.Indexes<Text, Ticket> {
   }
 }
 
+// No ticket names an office that has no calendar. The proof of that rule starts from this.
 spec fn State.knows_every_office(self) -> Bool {
   every id: Text {
     if @tickets.row(id) is some(ticket) {

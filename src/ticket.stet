@@ -46,8 +46,7 @@ pub fn Ticket.record(edit self, event: Event) {
   claim fails == (event.at.micros < @opened_at.micros or not (old self).has_room_for(event))
   claim if @opened_at.micros <= event.at.micros and old @events.size < 999 { succeeds }
 
-  // A ticket that can take no more events ends with its closing, and one that doesn't can be
-  // closed.
+  // A full ticket ends with its closing, and any other can still be closed.
   claim if succeeds {
     @events.size < 1_000 or (@events.size == 1_000 and @events[999].action is :closing)
   }
@@ -63,6 +62,7 @@ pub fn Ticket.record(edit self, event: Event) {
     @events == (old @events)[..position] + [event] + (old @events)[position..]
   }
 
+  // `State.rules` asks this of every change to a ticket.
   claim if succeeds { @continues(old self) }
 
   if event.at.micros < @opened_at.micros { fail Refusal.before_opening }
@@ -103,6 +103,7 @@ pub fn Ticket.continues(self, earlier: Ticket) -> Bool {
     every event in earlier.events { @events.has(event) }
   }
 
+  // This only restates the code, so that `record`'s proof can use the lemma above.
   claim result
     == (matches(earlier.events, @events) == earlier.events.size
       and @customer == earlier.customer

@@ -8,6 +8,7 @@ import ./ticket { Action, Ticket }
 pub data Stretch { from: Minute, until: Minute, standing: Standing, ended_by: Action? }
   where from <= until
 
+// The ticket had this standing in each of its minutes.
 pub spec fn Stretch.is_true_of(self, ticket: Ticket) -> Bool {
   every minute in @from..@until { @standing == standing_in(ticket, minute) }
 }
