@@ -24,8 +24,8 @@ SPEC.md is silent on these. Each has the answer that the program gives today.
 
 ## Other rules
 - Time is counted in whole minutes. An event takes effect from the start of the minute that it's in.
-- Events are ordered by their exact times, and those at the same instant by when they were posted. So
-  a desk that replies and closes at one instant has to post the reply first.
+- Events are ordered by their times, to the microsecond, and those at the same instant by when they
+  were posted. So a desk that replies and closes at one instant has to post the reply first.
 - A reply is credited to the office that holds the request, whichever desk posts it. Any desk may post
   to, and read, any request. The text of a message isn't taken or kept.
 - A second message from a waiting customer doesn't restart their wait. A reply when nobody is waiting,

@@ -90,19 +90,48 @@ On 200,000 requests, the slowest report took about a second. One that takes 30 s
 case that did was the opening hour for a single wait of 27 years that passed through 999 offices.
 
 ## What's proved, and what's tested
-Proved, for every calendar and history:
-- A request's life is cut into stretches with no gap and no overlap, each with one owner, and a
-  wait's legs add up to the whole wait.
-- The working minutes counted for an office or a customer, between two times, are exactly those in
-  which its calendar is open. Working out a local date and its weekday's shifts is only tested.
-- Taking every handoff and acknowledgment out of a history changes neither whether the customer is
-  waiting at any minute, nor since when. A wait is only called answered if a reply came in the minute
-  that it ended.
-- Recording an event loses no other, and keeps them in order of time.
+The numbers are those of the rules in NOTES.md. The proofs are for every calendar, history and period.
+They take Stet's libraries at their word, including the store and the dates, and a proof about a figure
+doesn't rule out that the call panics or runs out of time instead.
 
-Checked on every change to the data: what was posted is never removed or rewritten, only a known office
-holds a request, and only a manager changes a calendar.
+### Proved
+1. **Each minute has one owner.** A request's `waits` and `with_customer` cover every minute of its
+   life, and add up to its `minutes`. A wait's legs make up the whole wait, and each is with the office
+   that the request was last handed to. In the totals, an office's `held` and `with_customer_minutes`
+   are exactly the minutes of the period that each of them owns, over all stored requests, and together
+   they are all of those requests' minutes in the period.
+2. **A closed office isn't charged.** A leg's working minutes, and those in `held`, are exactly the
+   ones in which that office was open, and the rest are its closed minutes. So are the customer's
+   working minutes in a request's view, by their calendar. Being open is defined apart from the code, by
+   `Calendar.is_open_at`. Each handoff in the report went to an office that was closed then, and stayed
+   so until `opens_at`, or for 366 days if that's null.
+3. **A handoff doesn't reset a wait.** Taking every handoff and acknowledgment out of a history changes
+   neither whether the customer is waiting at any minute, nor since when, and that is the `from` of the
+   wait that's shown. A customer who has written is waiting until a reply or a closing, and no longer.
+4. **An acknowledgment isn't a reply.** A wait is only answered by a reply in the minute that it ends,
+   and there are as many answered waits as replies that found the customer waiting.
+5. **What was posted stays.** No route removes or rewrites a request or an event. An event is put after
+   those that happened no later, and before the rest. One that isn't before the opening always fits in a
+   request with under 999, and a thousandth is always a closing that comes last.
+6. **Access.** No route lets anyone but a manager change a calendar, each route under `GET /reports/`
+   needs a manager, and every route but `/healthz` needs a token. Signing in needs a token that the
+   library has found in one of the two lists, and only the managers' list gives their role.
 
-Only tested: which office a handoff leaves holding a request, that every wait is listed, and the three
-reports, all of which are compared with a minute-by-minute model on random calendars and histories.
-Other tests cover the JSON, sign-in, desks that post at once, and crashes and disk faults.
+No route removes an office, or gives a request to one that has no calendar. The second is proved of
+data that this server saved from its first start.
+
+### Checked on every change to the data
+There are at most 1,000 offices. The proved rules about stored data are checked too: calendars are a
+manager's to change, offices and what was posted stay, and only a known office holds a request.
+
+### Only tested
+- **The routes' own part:** reading and writing JSON, times and offsets, passing the right request,
+  period and time to the proved code, and saving an event that's valid. So are the other limits in
+  NOTES.md, and the rest of a request's view: its `status`, its `events`, and copying each wait's `ending`.
+- **The rest of the reports:** the totals' `responses`, `response_time`, `longest_response_minutes`,
+  `closed_unanswered`, `still_waiting` and customers' minutes; that every closed handoff is listed, in
+  order, with its other fields; and the opening hour. These and a request's view are compared with a
+  minute-by-minute model, on random worlds of 16 days. A plain `stet test` tries only a few worlds, so
+  run `stet test --thorough` after changing a report.
+- **The running server:** that a stranger's replies don't depend on what's stored, desks that post at
+  once, retries, crashes and disk faults, and the largest calendars and history.
