@@ -72,6 +72,13 @@ test "offices are listed by the minutes saved, and then by id" {
     == ["auckland friday 17:00-18:00: 7680 in 2", "apia friday 17:00-18:00: 3840 in 1"]
 }
 
+test "of two offices' hours that help equally, the earlier in the week comes first" {
+  friday = history("apia", "2027-02-19T08:00:00+13:00", [("2027-02-19T09:00:00+13:00", :reply)])
+  monday = history("auckland", "2027-02-22T08:00:00+13:00", [("2027-02-22T09:00:00+13:00", :reply)])
+  expect advice(state_with([friday, monday]))
+    == ["auckland monday 08:00-09:00: 60 in 1", "apia friday 08:00-09:00: 60 in 1"]
+}
+
 test "no hour is suggested without an answered wait that ran into closed time" {
   opened_at = "2027-02-19T10:00:00+13:00"
   expect advice(state_with([
