@@ -18,6 +18,14 @@ pub data Suggestion {
   waits_shortened: Int,
 }
 
+// The rule for choosing between two hours, as NOTES.md gives it.
+spec fn Suggestion.beats(self, other: Suggestion) -> Bool {
+  if @minutes_saved != other.minutes_saved { return @minutes_saved > other.minutes_saved }
+  if @weekday != other.weekday { return Int(@weekday) < Int(other.weekday) }
+  if @hours.opens != other.hours.opens { return @hours.opens < other.hours.opens }
+  @office < other.office
+}
+
 // `by_office` has each office's best hour, if any would help, with the most helpful first.
 pub data Advice { best: Suggestion?, by_office: List<Suggestion> }
 Advice is Json { writes_null = true }
@@ -30,6 +38,11 @@ type Gains = Map<Text, [Gain; hours_per_week]>
 // This goes by the waits that were answered in the period. For the others, nobody knows how much
 // work a reply would have taken.
 pub fn Advice.of(state: State, period: Period, now: Minute) -> Advice {
+  claim every other in result.by_office { result.best is some(best) and not other.beats(best) }
+  claim every i in 1..result.by_office.size {
+    not result.by_office[i].beats(result.by_office[i - 1])
+  }
+
   var gains = Gains()
   period.each_ticket(state, (_, ticket) => {
     for wait in timeline.waits(ticket, now) {
@@ -86,6 +99,12 @@ fn best_hour(office: Str, gains: [Gain; hours_per_week]) -> Suggestion? {
   claim if result is some(best) {
     best.minutes_saved > 0
       and best.minutes_saved == gains[Int(best.weekday) * 24 + best.hours.opens / 60].minutes_saved
+  }
+
+  claim if result is some(best) {
+    every earlier in 0..Int(best.weekday) * 24 + best.hours.opens / 60 {
+      gains[earlier].minutes_saved < best.minutes_saved
+    }
   }
 
   hour = try gains.find_min_by(gain => -gain.minutes_saved)
