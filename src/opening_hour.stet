@@ -51,7 +51,7 @@ pub fn Advice.of(state: State, period: Period, now: Minute) -> Advice {
   })
 
   var by_office = gains.filter_map((office, hours) => best_hour(office, hours))
-  by_office.sort_by(suggestion => (-suggestion.minutes_saved, suggestion.office[..]))
+  by_office.sort_by(it => (-it.minutes_saved, Int(it.weekday), it.hours.opens, it.office[..]))
   Advice { best: by_office.first(), by_office }
 }
 

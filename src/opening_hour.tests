@@ -63,7 +63,7 @@ test "a holiday takes the extra hour out of just its own week" {
   expect replay.minutes_saved(state, jobs, "apia", friday_at_five) == 60
 }
 
-test "offices are listed by the minutes saved, and then by id" {
+test "offices are listed by the minutes saved, and by id if they have the same hour" {
   events: List<(Str, Action)> = [("2027-02-22T09:20:00+13:00", :reply)]
   in_auckland = history("auckland", "2027-02-19T16:50:00+13:00", events)
   expect advice(state_with([in_auckland, late_on_friday()]))

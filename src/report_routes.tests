@@ -126,5 +126,7 @@ test "the opening hour agrees with trying every hour at every office" (seed: u64
     expect suggested == world.best_hour(office)
   }
 
-  expect advice.best == advice.by_office.min_by(it => (-it.minutes_saved, it.office[..]))
+  expect advice.best == advice.by_office.min_by(it => {
+    (-it.minutes_saved, Int(it.weekday) * 24 + it.hours.opens / 60, it.office[..])
+  })
 }
