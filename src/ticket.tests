@@ -34,3 +34,12 @@ test "a late closing can't take the last place, which would leave the ticket wai
   expect ticket.record(at("09:59:59", :closing)) fails Refusal.too_many_events
   expect ticket.record(at("10:00:00", :closing)) succeeds
 }
+
+test "a ticket that an earlier version left full and waiting can be closed, once" {
+  messages = List.filled(999, at("10:00:00", :customer_message))
+  var ticket = Ticket { ..opened(), events: [at("09:59:59", :closing)] + messages }
+  expect ticket.record(at("11:00:00", :reply)) fails Refusal.too_many_events
+  expect ticket.record(at("09:59:59", :closing)) fails Refusal.too_many_events
+  expect ticket.record(at("11:00:00", :closing)) succeeds
+  expect ticket.record(at("12:00:00", :closing)) fails Refusal.too_many_events
+}
