@@ -55,6 +55,12 @@ pub fn Ticket.record(edit self, event: Event) {
     event.at.micros < (@events.last()?.at else @opened_at).micros
   }
 
+  // However full it is, a closing that comes after everything else leaves it closed.
+  claim if event.action is :closing
+      and (old @events.last()?.at else @opened_at).micros <= event.at.micros {
+    @events.last()?.action is some(:closing)
+  }
+
   claim if fails { identical(self, old self) }
   claim if succeeds { is_permutation(@events, old @events + [event]) }
   claim if succeeds {
