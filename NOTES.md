@@ -43,6 +43,7 @@ SPEC.md is silent on these. Each has the answer that the program gives today.
 - An id is 1 to 100 ASCII letters, digits or `-_.@+`, and doesn't start with a dot. Case matters.
 - Offices, customers' calendars and requests are never removed. To retire an office, end its hours.
 - A request may have 1,000 events. The thousandth must be a closing, no earlier than any of the
-  others, so that a full request isn't left waiting.
+  others, so that a full request isn't left waiting. A saved request that's full and doesn't end in a
+  closing takes one such closing more.
 - There may be 1,000 offices. A calendar may have 8 shifts a day, 200 changes of offset, 100 changes of
   hours and 2,000 holidays. A page of handoffs has 100 unless `limit` asks for up to 1,000.

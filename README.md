@@ -112,7 +112,8 @@ doesn't rule out that the call panics or runs out of time instead.
    and there are as many answered waits as replies that found the customer waiting.
 5. **What was posted stays.** No route removes or rewrites a request or an event. An event is put after
    those that happened no later, and before the rest. One that isn't before the opening always fits in a
-   request with under 999, and a thousandth is always a closing that comes last.
+   request with under 999, and a thousandth is always a closing that comes last. However full a request
+   is, a closing that's no earlier than its other events leaves it closed.
 6. **Access.** No route lets anyone but a manager change a calendar, each route under `GET /reports/`
    needs a manager, and every route but `/healthz` needs a token. Signing in needs a token that the
    library has found in one of the two lists, and only the managers' list gives their role.

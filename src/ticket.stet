@@ -35,10 +35,13 @@ pub fn Ticket.new(customer: Str, first_office: Str, opened_at: Instant) -> Ticke
 pub type Refusal = before_opening | too_many_events
 
 // The last place is kept for a closing that no event follows, so that a ticket can't be left
-// waiting for ever.
+// waiting for ever. Saved data may have a ticket whose last place went to an earlier closing, and
+// that gets one place more.
 fn Ticket.has_room_for(self, event: Event) -> Bool {
-  is_final = event.action is :closing and @events.all(it => it.at.micros <= event.at.micros)
-  @events.size < if is_final { max_events } else { max_events - 1 }
+  if @events.size < max_events - 1 { return true }
+  last = @events[@events.size - 1]
+  is_final = event.action is :closing and last.at.micros <= event.at.micros
+  is_final and (@events.size < max_events or last.action is not :closing)
 }
 
 // Puts the event in its place in time, after any that happened at the same instant.
@@ -46,11 +49,9 @@ pub fn Ticket.record(edit self, event: Event) {
   claim fails == (event.at.micros < @opened_at.micros or not (old self).has_room_for(event))
   claim if @opened_at.micros <= event.at.micros and old @events.size < 999 { succeeds }
 
-  // A full ticket ends with its closing, and any other can still be closed.
-  claim if succeeds {
-    @events.size < 1_000 or (@events.size == 1_000 and @events[999].action is :closing)
-  }
-
+  // A full ticket ends with its closing, and then takes no more. Any other can still be closed.
+  claim if succeeds and @events.size >= 1_000 { @events.last()?.action is some(:closing) }
+  claim if old @events.size >= 1_000 and (old @events).last()?.action is some(:closing) { fails }
   claim if fails and event.action is :closing and @events.size < 1_000 {
     event.at.micros < (@events.last()?.at else @opened_at).micros
   }
