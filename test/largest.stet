@@ -1,5 +1,6 @@
 // Sends the built server the largest calendars and the longest history that it allows, kills it,
-// and asks the restarted server for each report. Then it checks that no more is accepted.
+// and asks the restarted server for each report. Then it adds a backlog of the longest waits, and
+// checks that no more is accepted.
 import exec
 import json
 import settings
@@ -70,6 +71,27 @@ fn post_longest_history(api: web.Client) {
   }
 }
 
+// Requests from the earliest time that's allowed, which were all answered in 2026.
+fn answer_a_backlog(api: web.Client) {
+  var saved_by_one = 0
+  for number in 1..=200 {
+    opening = json.object().put("id", "old-{number}").put("customer", "sina").put("office", "apia")
+    send(api, "POST", "/requests", opening.put("at", "2000-01-01T00:00:00Z").finish())
+    send(
+      api,
+      "POST",
+      "/requests/old-{number}/events",
+      `{"kind":"reply","at":"2026-12-01T00:00:00Z"}`,
+    )
+    if number is not 1 | 200 { continue }
+
+    advice = json.parse(api.get("/reports/opening-hour?from=2026-12-01T00:00:00Z").body)
+    saved = advice.at("best").at("minutes_saved").int(min: 1)
+    if number == 1 { saved_by_one = saved }
+    if saved != number * saved_by_one { panic("the backlog's waits weren't all replayed") }
+  }
+}
+
 // Sends a request that has to be refused with 409, for a reason that has these words.
 fn expect_conflict(api: web.Client, method: Str, path: Url, body: Str, words: Str) {
   sent = api.send(path, web.Request { method, body: :bytes("application/json", body) })
@@ -120,6 +142,7 @@ fn main() {
   advice = json.parse(api.get("/reports/opening-hour").body)
   if advice.at("best").at("minutes_saved").int() <= 0 { panic("no hour was suggested") }
 
+  answer_a_backlog(api)
   go_past_the_limits(api)
   if exec.stop(server, :term, 10s) is not :exited(0) { panic("the server didn't stop cleanly") }
 }
