@@ -1,8 +1,12 @@
 // Compares each report with the model in model.tests, on random worlds.
+import random
+import tasks
 import time
 import ./handoffs { ClosedHandoff }
 import ./local_time { Weekday }
 import ./model { ModelHandoff, ModelWait, office_ids, origin }
+import ./ticket { Event, Ticket }
+import ./state { State }
 import ./totals { OfficeTotals, Tally }
 import ./worlds { World, now }
 
@@ -128,5 +132,35 @@ test "the opening hour agrees with trying every hour at every office" (seed: u64
 
   expect advice.best == advice.by_office.min_by(it => {
     (-it.minutes_saved, Int(it.weekday) * 24 + it.hours.opens / 60, it.office[..])
+  })
+}
+
+// Requests that were opened in 2000, passed between the offices, and answered in 2027.
+fn random_backlog(seed: u64) -> State {
+  var rng = random.new(seed), state = State {}
+  for id in office_ids { state.offices.put(id, model.random_calendar(edit rng)) }
+  for number in 0..20 {
+    opened = first_minute + rng.below(365 * 1440)
+    var ticket = Ticket("sina", office_ids[rng.below(3)], Instant.start_of(opened))
+    for _ in 0..rng.below(4) {
+      at = Instant.start_of(opened + rng.below(origin - opened))
+      ticket.record(Event { at, action: :handoff(office_ids[rng.below(3)]) })
+    }
+
+    ticket.record(Event { at: Instant.start_of(now - 1), action: :reply })
+    state.tickets.put("{number}", ticket)
+  }
+
+  state
+}
+
+test "no report takes long over a backlog of the longest waits" (seed: u64) {
+  set_time_limit(120s)
+  state = random_backlog(seed)
+  all_time = Period { from: first_minute, until: last_minute }
+  tasks.isolated(limits: tasks.Limits { cpu: :total(2s) }, () => {
+    _ = Totals.of(state, all_time, now)
+    _ = ClosedHandoffs.of(state, all_time, skip: 0, limit: 1_000)
+    _ = Advice.of(state, all_time, now)
   })
 }
