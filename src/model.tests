@@ -28,7 +28,7 @@ pub fn on_clock(calendar: Calendar, minute: Int) -> Moment {
   now + 1m * offset
 }
 
-fn tick(calendar: Calendar, minute: Int) -> Tick {
+pub fn tick(calendar: Calendar, minute: Int) -> Tick {
   local = on_clock(calendar, minute)
   (date, clock) = (time.date(local), time.time_of_day(local))
   if calendar.holidays.has(date) { return Tick { is_open: false, week_hour: none } }

@@ -1,10 +1,10 @@
 // The report of the opening hour that would help most.
 import json { Json }
-import ./calendar { Calendar }
+import ./capacity { Capacity }
 import ./instants { Minute }
 import ./local_time { Shift, WeekHour, Weekday, hours_per_week }
 import ./period { Period }
-import ./replay { Job }
+import ./replay { Blocks, Job }
 import ./split { with_office }
 import ./state { State }
 import ./timeline { Wait }
@@ -57,10 +57,11 @@ pub fn Advice.of(state: State, period: Period, now: Minute) -> Advice {
 
 fn add_gains(edit gains: Gains, state: State, wait: Wait) {
   jobs = wait.legs.map(leg => Job.of(state, leg))
+  var blocks = Blocks()
   for office, hours in hours_worth_trying(state, jobs) {
     edit office_gains = gains.get_or_insert_by(office, () => [Gain {}; hours_per_week])
     for hour in hours {
-      saved = replay.minutes_saved(state, jobs, office, hour)
+      saved = replay.minutes_saved(state, edit blocks, jobs, office, hour)
       office_gains[hour].minutes_saved += saved
       if saved > 0 { office_gains[hour].waits_shortened += 1 }
     }
@@ -73,24 +74,14 @@ fn hours_worth_trying(state: State, jobs: [Job]) -> Map<Text, Set<WeekHour>> {
   for job in jobs {
     if job.work == job.until - job.from { continue }
     edit hours = found.get_or_insert(job.office, Set())
-    with_office(state, job.office, calendar => add_closed_hours(edit hours, calendar, job))
+    capacity =
+      with_office(state, job.office, calendar => Capacity.of(calendar, job.from, job.until))
+    for hour, minutes in capacity.gained {
+      if minutes > 0 { hours.add(hour) }
+    }
   }
 
   found
-}
-
-fn add_closed_hours(edit hours: Set<WeekHour>, calendar: Calendar, job: Job) {
-  var minute = job.from
-  while minute < job.until {
-    run = calendar.run_at(minute)
-    minutes = min(run.minutes, job.until - minute)
-    if run.doors is :outside_hours {
-      first = run.starts.minute_of_week()
-      for hour in first / 60..=(first + minutes - 1) / 60 { hours.add(hour) }
-    }
-
-    minute += minutes
-  }
 }
 
 // Of hours that help equally, this picks the first in the week.

@@ -60,7 +60,8 @@ test "a holiday takes the extra hour out of just its own week" {
   state.offices.put("apia", read_calendar(nine_to_five("+13:00", `"holidays":["2027-02-12"],`)))
   jobs = timeline.waits(ticket, last_minute)[0].legs.map(leg => Job.of(state, leg))
   friday_at_five = 4 * 24 + 17
-  expect replay.minutes_saved(state, jobs, "apia", friday_at_five) == 60
+  var blocks = Blocks()
+  expect replay.minutes_saved(state, edit blocks, jobs, "apia", friday_at_five) == 60
 }
 
 test "offices are listed by the minutes saved, and by id if they have the same hour" {

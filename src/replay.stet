@@ -4,8 +4,9 @@
 // it the ticket, and acts in the next one. An office that acted outside its hours would have done
 // so again, so no step comes later than it really did.
 import ./calendar { Calendar }
+import ./capacity { Capacity }
 import ./instants { Minute }
-import ./local_time { WeekHour }
+import ./local_time { WeekHour, minutes_per_day }
 import ./split { split_by_office, with_office }
 import ./state { State }
 import ./timeline { Stretch }
@@ -18,8 +19,21 @@ pub fn Job.of(state: State, leg: Stretch) -> Job {
   Job { office: leg.standing.office, from: leg.from, until: leg.until, work }
 }
 
+// A wait is replayed for each hour of the week, and may have lasted for years. So time is cut into
+// blocks of four weeks, and once a block has been measured, each replay crosses it in one step.
+const block_minutes = 28 * minutes_per_day
+
+// The blocks that have been measured, by office and first minute.
+pub type Blocks = Map<(Text, Minute), Capacity>
+
 // Returns how much sooner the last of a wait's jobs ends if `office` also opens at `hour`.
-pub fn minutes_saved(state: State, jobs: [Job], office: Str, hour: WeekHour) -> Int {
+pub fn minutes_saved(
+  state: State,
+  edit blocks: Blocks,
+  jobs: [Job],
+  office: Str,
+  hour: WeekHour,
+) -> Int {
   // Opening for longer never keeps a customer waiting longer.
   claim result >= 0
 
@@ -27,20 +41,42 @@ pub fn minutes_saved(state: State, jobs: [Job], office: Str, hour: WeekHour) -> 
   for job in jobs {
     extra: WeekHour? = if job.office == office { hour } else { none }
     if lead == 0 and extra is none { continue }
-    end = with_office(state, job.office, calendar => job.end(calendar, extra, job.from - lead))
+    end = with_office(
+      state,
+      job.office,
+      calendar => job.end(calendar, edit blocks, extra, job.from - lead),
+    )
     lead = job.until - end
   }
 
   lead
 }
 
-fn Job.end(self, calendar: Calendar, extra: WeekHour?, start: Minute) -> Minute {
+fn Job.end(
+  self,
+  calendar: Calendar,
+  edit blocks: Blocks,
+  extra: WeekHour?,
+  start: Minute,
+) -> Minute {
   claim result <= @until
 
   var minute = start, work_left = @work
   while minute < @until {
+    block_end = minute - minute % block_minutes + block_minutes
+    if minute % block_minutes == 0 and block_end <= @until {
+      key = (@office, minute)
+      block = blocks.get_or_insert_by(key, () => Capacity.of(calendar, minute, block_end))
+      work = block.minutes_with(extra)
+      if work <= work_left {
+        work_left -= work
+        minute = block_end
+        continue
+      }
+    }
+
     (is_open, run_minutes) = run_with(calendar, extra, minute)
-    minutes = min(run_minutes, @until - minute)
+    minutes = min(run_minutes, min(@until, block_end) - minute)
     if is_open {
       if work_left < minutes { return minute + work_left }
       work_left -= minutes

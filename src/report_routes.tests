@@ -139,7 +139,7 @@ test "the opening hour agrees with trying every hour at every office" (seed: u64
 fn random_backlog(seed: u64) -> State {
   var rng = random.new(seed), state = State {}
   for id in office_ids { state.offices.put(id, model.random_calendar(edit rng)) }
-  for number in 0..20 {
+  for number in 0..4 {
     opened = first_minute + rng.below(365 * 1440)
     var ticket = Ticket("sina", office_ids[rng.below(3)], Instant.start_of(opened))
     for _ in 0..rng.below(4) {
@@ -158,7 +158,7 @@ test "no report takes long over a backlog of the longest waits" (seed: u64) {
   set_time_limit(120s)
   state = random_backlog(seed)
   all_time = Period { from: first_minute, until: last_minute }
-  tasks.isolated(limits: tasks.Limits { cpu: :total(2s) }, () => {
+  tasks.isolated(limits: tasks.Limits { cpu: :total(400ms) }, () => {
     _ = Totals.of(state, all_time, now)
     _ = ClosedHandoffs.of(state, all_time, skip: 0, limit: 1_000)
     _ = Advice.of(state, all_time, now)

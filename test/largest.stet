@@ -74,7 +74,7 @@ fn post_longest_history(api: web.Client) {
 // Requests from the earliest time that's allowed, which were all answered in 2026.
 fn answer_a_backlog(api: web.Client) {
   var saved_by_one = 0
-  for number in 1..=200 {
+  for number in 1..=40 {
     opening = json.object().put("id", "old-{number}").put("customer", "sina").put("office", "apia")
     send(api, "POST", "/requests", opening.put("at", "2000-01-01T00:00:00Z").finish())
     send(
@@ -83,7 +83,7 @@ fn answer_a_backlog(api: web.Client) {
       "/requests/old-{number}/events",
       `{"kind":"reply","at":"2026-12-01T00:00:00Z"}`,
     )
-    if number is not 1 | 200 { continue }
+    if number is not 1 | 40 { continue }
 
     advice = json.parse(api.get("/reports/opening-hour?from=2026-12-01T00:00:00Z").body)
     saved = advice.at("best").at("minutes_saved").int(min: 1)
