@@ -68,6 +68,19 @@ pub spec fn Calendar.open_count(self, from: Int, until: Int) -> Int {
   range_list(from, until).count(minute => @is_open_at(minute))
 }
 
+spec fn Calendar.is_holiday_at(self, minute: Int) -> Bool {
+  @holidays.has(time.Date.from_day_number(@local_minute(minute) / 1440))
+}
+
+// Whether it's closed at `minute`, and would be open if its ordinary week had this hour too.
+// Hour 0 starts Monday, and 1970 began 72 hours into a week.
+pub spec fn Calendar.gains(self, hour: Int, minute: Int) -> Bool {
+  if Minute.of(minute) is none { return false }
+  not @is_open_at(minute)
+    and not @is_holiday_at(minute)
+    and (@local_minute(minute) / 60 + 72) % 168 == hour
+}
+
 pub type Doors = open | outside_hours | holiday
 
 // Some minutes in a row, within one local day and on one offset, in which nothing opens or closes.
@@ -80,6 +93,16 @@ pub fn Calendar.run_at(self, minute: Minute) -> Run {
   }
 
   claim result.starts.minutes == @local_minute(minute)
+  claim result.starts.minute_of_week() + result.minutes <= 168 * 60
+  claim every later: Minute {
+    if minute <= later < minute + result.minutes {
+      every hour: Int {
+        @gains(hour, later)
+          == (result.doors is :outside_hours
+            and hour * 60 <= result.starts.minute_of_week() + later - minute < hour * 60 + 60)
+      }
+    }
+  }
 
   changes_made = @offset_changes.partition_point(change => change.at.minute() <= minute)
   offset = if changes_made == 0 {
@@ -101,6 +124,7 @@ pub fn Calendar.run_at(self, minute: Minute) -> Run {
 // Also returns a later time of that day, until which they stay so.
 fn Calendar.doors_at(self, local: LocalTime) -> (Doors, ClockTime) {
   claim local.time_of_day() < result.1
+  claim (result.0 is :holiday) == @holidays.has(local.date())
   claim every later in local.time_of_day()..result.1 {
     @is_open_on(local.minutes / 1440, later) == (result.0 is :open)
   }
@@ -116,6 +140,7 @@ fn Calendar.doors_at(self, local: LocalTime) -> (Doors, ClockTime) {
 // The shifts may overlap, and be in any order.
 fn doors_in(shifts: [Shift], now: ClockTime) -> (Doors, ClockTime) {
   claim if now < minutes_per_day { now < result.1 }
+  claim result.0 is not :holiday
   claim every later in now..result.1 { is_covered(shifts, later) == (result.0 is :open) }
 
   var next_opening: ClockTime = minutes_per_day
