@@ -13,8 +13,36 @@ pub spec fn Stretch.is_true_of(self, ticket: Ticket) -> Bool {
   every minute in @from..@until { @standing == standing_in(ticket, minute) }
 }
 
-spec fn has_event(ticket: Ticket, action: Action, minute: Int) -> Bool {
+pub spec fn has_event(ticket: Ticket, action: Action, minute: Int) -> Bool {
   any event in ticket.events { event.action == action and event.at.minute() == minute }
+}
+
+// Whether the event at `index` handed the ticket to `to`, which didn't already hold it.
+pub spec fn moves_to(ticket: Ticket, index: Int, to: Text) -> Bool {
+  ticket.events.get(index)?.action == some(:handoff(to))
+    and Standing.at_opening(ticket).during(ticket.events[..index], last_minute).office != to
+}
+
+// So a report can't miss a handoff by skipping the tickets whose lives ended before its period.
+pub proof fn moves_are_within_the_life(ticket: Ticket) {
+  claim every index in 0..ticket.events.size {
+    if ticket.events[index].action is :handoff(to) and moves_to(ticket, index, to) {
+      ticket.events[index].at.minute() <= life_end(ticket, last_minute)
+    }
+  } by {
+    if ticket.events[index].action is :handoff(to) and moves_to(ticket, index, to) {
+      a_move_is_a_change(ticket, index, to, ticket.events.size)
+    }
+  }
+}
+
+proof fn a_move_is_a_change(ticket: Ticket, index: Int, to: Text, seen: Int) {
+  require 0 <= index < seen <= ticket.events.size and moves_to(ticket, index, to)
+  claim Standing.at_opening(ticket).last_change(ticket.events[..seen]) is some(changed)
+    and ticket.events[index].at.minute() <= changed
+  decreases seen
+
+  if seen > index + 1 { a_move_is_a_change(ticket, index, to, seen - 1) }
 }
 
 spec fn is_answered(stretch: Stretch) -> Bool {
@@ -57,6 +85,19 @@ pub fn stretches(ticket: Ticket, now: Minute) -> List<Stretch> {
 
   claim result.count(is_answered) == Standing.at_opening(ticket).answers(ticket.events)
 
+  // Each handoff to another office ends a stretch.
+  claim every index in 0..ticket.events.size {
+    if ticket.events[index].action is :handoff(to) and moves_to(ticket, index, to) {
+      any stretch in result {
+        stretch.ended_by == some(:handoff(to)) and stretch.until == ticket.events[index].at.minute()
+      }
+    }
+  }
+
+  claim every stretch in result {
+    ticket.opened_at.minute() <= stretch.until <= life_end(ticket, now)
+  }
+
   // Each minute is given to whoever held the ticket then.
   claim every stretch in result { stretch.is_true_of(ticket) }
 
@@ -77,6 +118,15 @@ pub fn stretches(ticket: Ticket, now: Minute) -> List<Stretch> {
     }
 
     invariant done.count(is_answered) == start.answers(ticket.events[..seen])
+
+    invariant every index in 0..seen {
+      if ticket.events[index].action is :handoff(to) and moves_to(ticket, index, to) {
+        any stretch in done {
+          stretch.ended_by == some(:handoff(to))
+            and stretch.until == ticket.events[index].at.minute()
+        }
+      }
+    }
 
     // The events still to come are no earlier than `from`, so they can't change a finished stretch.
     invariant every stretch in done { stretch.until <= from }
