@@ -8,3 +8,5 @@ limits src/main.stet
   may edit ($DATA or data) including $MORE_DATA
   // So that the rules in src/state.stet are proved for every change.
   nobody may use saved_state.Tx.skip_proof
+  // So that every caller gets their role from Callers.sign_in, whose claim says who has which.
+  only src/access may use server/auth

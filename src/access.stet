@@ -9,6 +9,18 @@ pub const manager_role = 1
 pub type Callers { desks: config.Tokens, managers: config.Tokens }
 
 pub fn Callers.from_settings() -> Callers {
+  claim if succeeds {
+    any config.tokens_from_env(name) returned listed {
+      name == "DESK_TOKENS" and identical(listed, result.desks)
+    }
+  }
+
+  claim if succeeds {
+    any config.tokens_from_env(name) returned listed {
+      name == "MANAGER_TOKENS" and identical(listed, result.managers)
+    }
+  }
+
   desks = config.tokens_from_env("DESK_TOKENS")
   managers = config.tokens_from_env("MANAGER_TOKENS")
   if desks.overlaps(managers) {
