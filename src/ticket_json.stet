@@ -4,7 +4,7 @@ import json { Json }
 import ./ids { Id }
 import ./instants { Instant, Minute, last_minute }
 import ./split { customer_working_minutes, is_customers_count, split_by_office }
-import ./standing { Status, life_end, standing_in }
+import ./standing { Standing, Status, life_end, standing_in }
 import ./state { State }
 import ./ticket { Action, Event, Ticket }
 import ./timeline { Ending, Stretch, Wait }
@@ -14,6 +14,11 @@ pub type Kind = customer_message | reply | acknowledgment | handoff | closing | 
 pub data EventJson is Json { at: Instant, kind: Kind, to: Id? }
 
 pub fn EventJson.event(self) -> Event {
+  // Only a reply or a closing can end a wait, so no other kind may be taken for one.
+  claim if succeeds { (result.action is :reply) == (@kind is :reply) }
+  claim if succeeds { (result.action is :closing) == (@kind is :closing) }
+  claim if succeeds { result.at == @at }
+
   if @to is not none and @kind is not :handoff {
     fail error.with_field(error.bad_request("Only a handoff has `to`."), "to")
   }
@@ -115,7 +120,7 @@ spec fn WaitJson.is_true_of(self, state: State, ticket: Ticket) -> Bool {
 }
 
 fn WaitJson.of(state: State, customer: Str, wait: Wait) -> WaitJson {
-  claim result.minutes == wait.until - wait.from
+  claim result.minutes == wait.until - wait.from and result.ending == wait.ending
   claim result.from.minute() == wait.from and result.until.minute() == wait.until
   claim every ticket: Ticket {
     if ticket.customer == customer and wait.is_true_of(ticket) { result.is_true_of(state, ticket) }
@@ -185,6 +190,12 @@ pub fn TicketJson.of(state: State, id: Str, ticket: Ticket, now: Minute) -> Tick
   }
 
   claim every wait in result.waits { wait.is_true_of(state, ticket) }
+  claim every wait in result.waits {
+    if wait.ending is :answered { timeline.has_event(ticket, :reply, wait.until.minute()) }
+  }
+
+  claim result.waits.count(wait => wait.ending is :answered)
+    == Standing.at_opening(ticket).answers(ticket.events)
   claim every part in result.with_customer { part.is_true_of(state, ticket) }
   claim result.office == standing_in(ticket, last_minute).office
 
