@@ -159,6 +159,8 @@ pub fn Calendar.working_minutes(self, from: Minute, until: Minute) -> Int {
 
   var minute = from, total = 0
   while minute < until {
+    invariant from <= minute <= until and total == @open_count(from, minute)
+
     run = @run_at(minute)
     minutes = min(run.minutes, until - minute)
     if run.doors is :open { total += minutes }
