@@ -7,6 +7,7 @@ import ./local_time { Weekday }
 import ./model { ModelHandoff, ModelWait, office_ids, origin }
 import ./ticket { Event, Ticket }
 import ./state { State }
+import ./samples
 import ./totals { OfficeTotals, Tally }
 import ./worlds { World, now }
 
@@ -162,5 +163,20 @@ test "no report takes long over a backlog of the longest waits" (seed: u64) {
     _ = Totals.of(state, all_time, now)
     _ = ClosedHandoffs.of(state, all_time, skip: 0, limit: 1_000)
     _ = Advice.of(state, all_time, now)
+  })
+}
+
+test "a report on an early period needs no memory for the requests that came after it" {
+  var state = State {}
+  state.offices.put("apia", samples.apia())
+  for number in 0..20_000 {
+    state.tickets.put("{number.zero_pad(100)}", Ticket("sina", "apia", Instant.start_of(origin)))
+  }
+
+  earlier = Period { from: first_minute, until: origin }
+  tasks.isolated(limits: tasks.Limits { memory: 1 << 20 }, () => {
+    expect Totals.of(state, earlier, now).offices == [OfficeTotals { office: "apia" }]
+    expect ClosedHandoffs.of(state, earlier, skip: 0, limit: 1).total == 0
+    expect Advice.of(state, earlier, now).best is none
   })
 }
