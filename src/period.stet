@@ -20,10 +20,12 @@ pub fn Period.overlap(self, from: Minute, until: Minute) -> Period? {
   if start < end { Period { from: start, until: end } } else { none }
 }
 
-// Whether the ticket wasn't closed for good before this period.
-pub spec fn Period.may_have(self, ticket: Ticket) -> Bool { @from <= life_end(ticket, last_minute) }
+// Whether the ticket was opened before this period's end, and not closed for good before its start.
+pub spec fn Period.may_have(self, ticket: Ticket) -> Bool {
+  ticket.opened_at.minute() < @until and @from <= life_end(ticket, last_minute)
+}
 
-// Returns, in order, the id of each ticket that wasn't closed for good before this period.
+// Returns, in order, the id of each ticket whose life reaches into this period.
 pub fn Period.ticket_ids(self, state: State) -> List<Text> {
   claim identical(result, state.tickets.entries().filter(row => @may_have(row.1)).map(row => row.0))
 
