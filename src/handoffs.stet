@@ -3,7 +3,7 @@ import json { Json }
 import ./calendar { Calendar, Doors }
 import ./instants { Instant, Minute, last_minute }
 import ./local_time { Weekday, minutes_per_day }
-import ./period { Period }
+import ./period { Period, visit_ticket }
 import ./split { with_office }
 import ./state { State }
 import ./ticket { Ticket }
@@ -98,7 +98,7 @@ fn find_all(state: State, period: Period) -> List<Handoff> {
     invariant every handoff in found { handoff.belongs(state, period) }
     invariant every request in ids[..seen] { has_all_of(found, state, period, request) }
 
-    period.visit_ticket(state, id, ticket => found.append(find_in(state, period, id, ticket)))
+    visit_ticket(state, id, ticket => found.append(find_in(state, period, id, ticket)))
   }
 
   prove every request: Text {
@@ -109,7 +109,7 @@ fn find_all(state: State, period: Period) -> List<Handoff> {
     if state.tickets.row(request) is some(ticket) and not period.may_have(ticket) {
       every index in 0..ticket.events.size {
         if ticket.events[index].action is :handoff(to) and timeline.moves_to(ticket, index, to) {
-          ticket.events[index].at.minute() < period.from
+          not period.has(ticket.events[index].at.minute())
         }
       }
     }

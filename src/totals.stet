@@ -1,7 +1,7 @@
 // The report of response totals by office.
 import json { Json }
 import ./instants { Minute }
-import ./period { Period }
+import ./period { Period, visit_ticket }
 import ./shares { Share }
 import ./standing { Standing, life_end }
 import ./ticket { Ticket }
@@ -72,7 +72,7 @@ pub fn Totals.of(state: State, period: Period, now: Minute) -> Totals {
       ledger.minutes(share) == ids[..seen].sum(each => share.of_id(state, period, each, now))
     }
 
-    period.visit_ticket(state, id, ticket => ledger.add_ticket(state, period, ticket, now))
+    visit_ticket(state, id, ticket => ledger.add_ticket(state, period, ticket, now))
   }
 
   prove every share: Share { ledger.minutes(share) == share.total(state, period, now) } by {
