@@ -62,6 +62,7 @@ spec fn overlap(hour: Int, first: Int, minutes: Int) -> Int {
   max(0, min(first + minutes, hour * 60 + 60) - max(first, hour * 60))
 }
 
+// A run adds to an hour's count just the minutes that it has in that hour.
 proof fn grows_by_overlap(
   calendar: Calendar,
   hour: Int,
@@ -97,6 +98,7 @@ fn Capacity.add_gain(edit self, first: Int, minutes: Int) {
 
   end = first + minutes
   for hour in first / 60..end.ceil_div(60) {
+    // The hours before this one have had their share.
     invariant every other in 0..168 {
       @gained[other]
         == (old @gained)[other] + if other < hour { overlap(other, first, minutes) } else { 0 }

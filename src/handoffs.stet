@@ -95,12 +95,12 @@ fn find_all(state: State, period: Period) -> List<Handoff> {
   var found = List<Handoff>()
   ids = period.ticket_ids(state)
   for seen, id in ids {
-    invariant every handoff in found { handoff.belongs(state, period) }
     invariant every request in ids[..seen] { has_all_of(found, state, period, request) }
 
     visit_ticket(state, id, ticket => found.append(find_in(state, period, id, ticket)))
   }
 
+  // Each request was either visited, or has no handoff in the period.
   prove every request: Text {
     if state.tickets.row(request) is some(ticket) and period.may_have(ticket) { ids.has(request) }
   }
@@ -128,7 +128,6 @@ fn find_in(state: State, period: Period, id: Text, ticket: Ticket) -> List<Hando
   var found = List<Handoff>()
   stretches = timeline.stretches(ticket, now: last_minute)
   for seen, stretch in stretches {
-    invariant every handoff in found { handoff.belongs(state, period) }
     invariant every done in stretches[..seen] {
       if done.ended_by is some(:handoff(to))
           and period.has(done.until)

@@ -27,6 +27,7 @@ const block_minutes = 28 * minutes_per_day
 pub type Blocks = Map<Text, OfficeBlocks>
 type OfficeBlocks = Map<Minute, Capacity>
 
+// Each saved block has what counting its minutes would give.
 spec fn fit_calendar(blocks: OfficeBlocks, calendar: Calendar) -> Bool {
   every from, block in blocks { block.is_true_of(calendar, from, from + block_minutes) }
 }
@@ -73,8 +74,6 @@ pub fn minutes_saved(
 
   var lead = 0
   for job in jobs {
-    invariant fit_state(blocks, state)
-
     extra: WeekHour? = if job.office == office { hour } else { none }
     if lead == 0 and extra is none { continue }
     edit own = blocks.get_or_insert(job.office, Map())
@@ -86,6 +85,7 @@ pub fn minutes_saved(
   lead
 }
 
+// Returns when the job would have ended, had its office been given the ticket at `start`.
 fn Job.end(
   self,
   calendar: Calendar,
