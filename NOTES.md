@@ -4,14 +4,23 @@
 SPEC.md is silent on these. Each has the answer that the program gives today.
 
 - **Whose are the minutes between a closing and a reopening?** The customer's, since every minute
-  needs an owner and no office owes a reply then. A request that stays closed stops gaining minutes.
+  needs an owner and no office owes a reply then. A request that stays closed stops gaining minutes,
+  unless it's handed off. Then all of the time since its closing becomes the customer's, which changes
+  `with_customer_minutes` for past periods. The alternative is to end its life at the closing.
 - **Does a wait survive a closing?** No. A closing ends it, but is counted as "closed unanswered"
   and never as a reply. A reopening, or a customer's message on a closed request, starts a new wait.
 - **What does "help most" mean?** The one extra weekly hour, at one office, that would have brought
   replies forward by the most minutes in all, had each office needed the same working time.
+- **Should an hour be suggested if the office has since opened at it, or been retired?** It is, until
+  `from` is after the waits that it would have helped. The alternative is to go by today's hours too.
 - **What are "the customer's own" hours?** A calendar like an office's, which a manager supplies.
   A customer who has none can still write in, and their working minutes are reported as unknown.
 - **Can a wrong event be taken back?** No. A desk can only add events, such as a handoff back.
+- **Should acknowledgments count toward a request's 1,000 events?** They do. After a mail loop of 999,
+  the real reply is refused, and the wait can only be closed unanswered. They could be left out.
+- **Should a desk be limited in how much it posts, or how far back?** It isn't, and nothing is removed.
+  So a faulty desk can fill the memory, or make reports time out (README.md has the sizes). A quota or
+  a limit on a request's age would stop that, but could refuse an import of real history.
 
 ## Rules that must always hold
 1. Each minute of a request belongs to exactly one office or to the customer.
@@ -33,13 +42,14 @@ SPEC.md is silent on these. Each has the answer that the program gives today.
   holds it are kept, and change nothing.
 - A closed request can be handed off. It stays closed, and its minutes up to then are the customer's.
 - A handoff to a closed office is listed even if the customer wasn't waiting. Its `opens_at` is null
-  if that office doesn't open within 366 days.
+  if that office doesn't open within 366 days. Handoffs in the same minute are listed by request id.
 - The suggested hour starts on the hour and isn't worked on holidays. Ties go to the earliest hour
   from Monday, and then to the first office by id. If no hour would have helped, none is suggested.
 - Times are from 2000 on. An event can't be before its request's opening, or over five minutes ahead
   of the server's clock.
 - A shift stays within one day, so a night shift is written as two. Shifts may overlap. Changes of
   offset and of hours have to be listed in order. An hour that the clock repeats is worked twice.
+  A holiday can't be listed twice.
 - An id is 1 to 100 ASCII letters, digits or `-_.@+`, and doesn't start with a dot. Case matters.
 - Offices, customers' calendars and requests are never removed. To retire an office, end its hours.
 - A request may have 1,000 events. The thousandth must be a closing, no earlier than any of the

@@ -54,9 +54,9 @@ Callers send `Authorization: Bearer TOKEN`. A manager may also do all that a des
 | `GET /healthz` | anyone | Says that the server is up |
 
 An event's `kind` is `customer_message`, `reply`, `acknowledgment` (an automatic one), `handoff`,
-`closing` or `reopening`. Events may be posted late and in any order. Send an `Idempotency-Key` header
-to make a retry safe. Times are RFC 3339, with any offset. An error has the form
-`{"error":"unknown_office","message":"…"}`.
+`closing` or `reopening`. Once a request is opened, its events may be posted late and in any order. Send
+an `Idempotency-Key` header to make a retry safe for a day. Times are RFC 3339, with any offset. An
+error has the form `{"error":"unknown_office","message":"…"}`.
 
 ### Calendars
 ```json
@@ -86,8 +86,13 @@ The opening hour comes from replaying each wait that was answered in the period,
 for one more hour each week. Every office takes the working time that it really took, so an earlier
 handoff only counts if the reply would have come sooner too.
 
-On 200,000 requests, the slowest report took about a second. One that takes 30 s gets 504. The only
-case that did was the opening hour for a single wait of 27 years that passed through 999 offices.
+On 200,000 requests, the slowest report took under 2 s. One that takes 30 s gets 504, and long waits
+bring that nearer. A wait of 27 years costs a report about 2 ms on nine-to-five calendars, and 30 ms on
+the largest. The opening hour replays a wait for each office that held it, so one of 27 years with 998
+handoffs took 0.2 s among 3 offices, 18 s among 300, and got 504 among 999.
+
+All data is kept in memory, and a report needs room besides for the id of each request in its period.
+One that gets 507 needs a shorter period, or a higher `STET_MEMORY`.
 
 ## What's proved, and what's tested
 The numbers are those of the rules in NOTES.md. The proofs are for every calendar, history and period.
@@ -103,23 +108,29 @@ doesn't rule out that the call panics or runs out of time instead.
 2. **A closed office isn't charged.** A leg's working minutes, and those in `held`, are exactly the
    ones in which that office was open, and the rest are its closed minutes. So are the customer's
    working minutes in a request's view, by their calendar. Being open is defined apart from the code, by
-   `Calendar.is_open_at`. Each handoff in the report went to an office that was closed then, and stayed
-   so until `opens_at`, or for 366 days if that's null.
+   `Calendar.is_open_at`. Each handoff in the report was posted to that request, and went to an office
+   that was closed then, and stayed so until `opens_at`, or for 366 days if that's null. The search
+   behind the report misses no handoff in the period that moved a request to a closed office.
 3. **A handoff doesn't reset a wait.** Taking every handoff and acknowledgment out of a history changes
    neither whether the customer is waiting at any minute, nor since when, and that is the `from` of the
    wait that's shown. A customer who has written is waiting until a reply or a closing, and no longer.
-4. **An acknowledgment isn't a reply.** A wait is only answered by a reply in the minute that it ends,
-   and there are as many answered waits as replies that found the customer waiting.
+4. **An acknowledgment isn't a reply.** No other `kind` is taken for a `reply` or a `closing`. In a
+   request's view, a wait is only answered by a reply in the minute that it ends, and there are as many
+   answered waits as replies that found the customer waiting.
 5. **What was posted stays.** No route removes or rewrites a request or an event. An event is put after
    those that happened no later, and before the rest. One that isn't before the opening always fits in a
    request with under 999, and a thousandth is always a closing that comes last. However full a request
    is, a closing that's no earlier than its other events leaves it closed.
 6. **Access.** No route lets anyone but a manager change a calendar, each route under `GET /reports/`
    needs a manager, and every route but `/healthz` needs a token. Signing in needs a token that the
-   library has found in one of the two lists, and only the managers' list gives their role.
+   library has found in `DESK_TOKENS` or `MANAGER_TOKENS`, and only the second gives a manager's role.
 
 No route removes an office, or gives a request to one that has no calendar. The second is proved of
 data that this server saved from its first start.
+
+Of the opening hour, two parts are proved. Given when an office gets a request and how much work it
+needs, the replay finishes where counting each minute would, or when it really did if that's sooner.
+And `by_office` is in order of minutes saved, with ties as in NOTES.md, and none of it beats `best`.
 
 ### Checked on every change to the data
 There are at most 1,000 offices. The proved rules about stored data are checked too: calendars are a
@@ -128,11 +139,14 @@ manager's to change, offices and what was posted stay, and only a known office h
 ### Only tested
 - **The routes' own part:** reading and writing JSON, times and offsets, passing the right request,
   period and time to the proved code, and saving an event that's valid. So are the other limits in
-  NOTES.md, and the rest of a request's view: its `status`, its `events`, and copying each wait's `ending`.
+  NOTES.md, and the rest of a request's view: its `status`, its `events`, and which of the other two
+  endings an unanswered wait has.
 - **The rest of the reports:** the totals' `responses`, `response_time`, `longest_response_minutes`,
-  `closed_unanswered`, `still_waiting` and customers' minutes; that every closed handoff is listed, in
-  order, with its other fields; and the opening hour. These and a request's view are compared with a
-  minute-by-minute model, on random worlds of 16 days. A plain `stet test` tries only a few worlds, so
-  run `stet test --thorough` after changing a report.
+  `closed_unanswered`, `still_waiting` and customers' minutes; the closed handoffs' `total`, order,
+  pages and other fields; and the rest of the opening hour, such as which hours it tries and its sums.
+  These and a request's view are compared with a minute-by-minute model, on random worlds of 16 days, and
+  the replay on waits of 12 weeks too. A plain `stet test` tries only a few worlds, so run
+  `stet test --thorough` after changing a report.
+- **The reports' cost:** their time on a backlog of long waits, and their memory for an early period.
 - **The running server:** that a stranger's replies don't depend on what's stored, desks that post at
   once, retries, crashes and disk faults, and the largest calendars and history.
