@@ -157,6 +157,8 @@ spec fn WithCustomerJson.is_true_of(self, state: State, ticket: Ticket) -> Bool 
 }
 
 fn WithCustomerJson.of(state: State, customer: Str, stretch: Stretch) -> WithCustomerJson {
+  claim result.from.minute() == stretch.from and result.until.minute() == stretch.until
+
   Stretch { from, until, .. } = stretch
   WithCustomerJson {
     from: Instant.start_of(from),
@@ -209,12 +211,23 @@ pub fn TicketJson.of(state: State, id: Str, ticket: Ticket, now: Minute) -> Tick
   prove with_customer.sum(part => part.until - part.from) + stretches.sum(timeline.waited_in)
     == stretches.sum(stretch => stretch.until - stretch.from)
   shown_waits = waits.map(wait => WaitJson.of(state, ticket.customer, wait))
+  prove shown_waits.count(wait => wait.ending is :answered)
+    == waits.count(wait => wait.ending is :answered)
   shown_parts = with_customer.map(part => WithCustomerJson.of(state, ticket.customer, part))
   prove shown_waits.sum(wait => wait.minutes) == waits.sum(wait => wait.until - wait.from)
   prove shown_parts.sum(part => part.minutes) == with_customer.sum(part => part.until - part.from)
   prove every minute in ticket.opened_at.minute()..life_end(ticket, now) {
     if standing_in(ticket, minute).status is not :waiting(_) {
       any part in with_customer { part.from <= minute < part.until }
+    }
+  }
+
+  // The same minutes are covered once they're written as times.
+  prove every minute in ticket.opened_at.minute()..life_end(ticket, now) {
+    if standing_in(ticket, minute).status is :waiting(_) {
+      any wait in shown_waits { wait.from.minute() <= minute < wait.until.minute() }
+    } else {
+      any part in shown_parts { part.from.minute() <= minute < part.until.minute() }
     }
   }
 
