@@ -313,6 +313,85 @@ test "a manager is told the opening hour that would help most" {
   })
 }
 
+// The example in README.md, which is advised to open Pago Pago on Thursday from 18:00 to 19:00.
+fn with_example(scene: fn()) {
+  with_offices(() => {
+    expect manager().put("/customers/sina", nine_to_five("-11:00")).status() == 201
+    expect open("1", "apia", "2026-11-19T16:00:00-11:00").status() == 201
+    expect post("1", "acknowledgment", "2026-11-20T16:00:05+13:00").status() == 201
+    expect hand_off("1", "pago-pago", "2026-11-20T17:30:00+13:00").status() == 201
+    expect post("1", "reply", "2026-11-20T09:45:00-11:00").status() == 201
+    scene()
+  })
+}
+
+// Each change is a date, and the JSON of the hours from then on.
+fn change_pago_pagos_hours(changes: [(Str, Str)]) {
+  listed = changes.map(((from, hours)) => "\{\"from\":\"{from}\",\"hours\":{hours}}").join(",")
+  calendar = nine_to_five("-11:00", "\"hours_changes\":[{listed}],")
+  expect manager().put("/offices/pago-pago", calendar).status() == 200
+}
+
+// Nine to five from Monday to Friday, and these shifts too on Thursday.
+fn usual_week_and(more_on_thursday: [Str]) -> Text {
+  usual: List<Str> = ["09:00-17:00"]
+  var week = json.object().put("thursday", usual + more_on_thursday)
+  for day in ["monday", "tuesday", "wednesday", "friday"] { week = week.put(day, usual) }
+  week.finish()
+}
+
+fn expect_thursday_advised(hours: Str, minutes_saved: Int) {
+  expected = json.object()
+    .put("office", "pago-pago")
+    .put("weekday", "thursday")
+    .put("hours", hours)
+    .put("minutes_saved", minutes_saved)
+    .put("waits_shortened", 1)
+    .finish()
+
+  for query in ["", "?until=2026-11-25T00:00:00Z"] {
+    advice = manager().get("/reports/opening-hour{query}")
+    expect advice.json_at("best") == expected and advice.json_at("by_office") == "[{expected}]"
+  }
+}
+
+test "once an office works the advised hour, its next best is advised, whatever the period" {
+  with_example(() => {
+    change_pago_pagos_hours([("2026-12-01", usual_week_and(["18:00-19:00"]))])
+    expect_thursday_advised("19:00-20:00", 840)
+  })
+}
+
+test "an hour that two planned shifts cover isn't advised, and one that's a minute short is" {
+  with_example(() => {
+    change_pago_pagos_hours([("2030-01-07", usual_week_and(["18:00-18:30", "18:30-19:00"]))])
+    expect_thursday_advised("19:00-20:00", 840)
+    change_pago_pagos_hours([("2030-01-07", usual_week_and(["18:00-18:59"]))])
+    expect_thursday_advised("18:00-19:00", 900)
+  })
+}
+
+test "an hour that an office has stopped working is advised again" {
+  with_example(() => {
+    change_pago_pagos_hours([
+      ("2026-12-01", usual_week_and(["18:00-19:00"])),
+      ("2026-12-15", usual_week_and([])),
+    ])
+
+    expect_thursday_advised("18:00-19:00", 900)
+  })
+}
+
+test "a retired office isn't advised to open, and keeps its past totals" {
+  with_example(() => {
+    november = "/reports/totals?from=2026-11-01T00:00:00Z&until=2026-12-01T00:00:00Z"
+    before = manager().get(november)
+    change_pago_pagos_hours([("2026-12-01", "\{}")])
+    expect manager().get("/reports/opening-hour").body == `{"best":null,"by_office":[]}`
+    expect before.status() == 200 and manager().get(november).body == before.body
+  })
+}
+
 test "when two desks open the same request at once, only one succeeds" {
   with_offices(() => {
     statuses = simulate(only: [], () => tasks.map_index(2, i => {
