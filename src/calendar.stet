@@ -2,7 +2,7 @@
 import json { Json }
 import time
 import ./instants { Instant, Minute }
-import ./local_time { ClockTime, LocalTime, Shift, UtcOffset, Week, minutes_per_day }
+import ./local_time { ClockTime, LocalTime, Shift, UtcOffset, Week, Weekday, minutes_per_day }
 
 // The clocks change at this instant, as they do for daylight saving.
 pub data OffsetChange { at: Instant, utc_offset: UtcOffset }
@@ -79,6 +79,31 @@ pub spec fn Calendar.gains(self, hour: Int, minute: Int) -> Bool {
   not @is_open_at(minute)
     and not @is_holiday_at(minute)
     and (@local_minute(minute) / 60 + 72) % 168 == hour
+}
+
+// Whether its latest hours, which may not have begun yet, have this minute of this weekday.
+pub spec fn Calendar.plans_to_work(self, weekday: Weekday, time_of_day: Int) -> Bool {
+  week = @hours_changes.last()?.hours else @hours
+  shifts = match weekday {
+    :monday => week.monday
+    :tuesday => week.tuesday
+    :wednesday => week.wednesday
+    :thursday => week.thursday
+    :friday => week.friday
+    :saturday => week.saturday
+    :sunday => week.sunday
+  }
+
+  is_covered(shifts, time_of_day)
+}
+
+// Whether its latest hours have some working time, but not all of these hours.
+pub spec fn Calendar.could_add(self, weekday: Weekday, hours: Shift) -> Bool {
+  is_in_service = any day: Weekday {
+    any minute in 0..1440 { @plans_to_work(day, minute) }
+  }
+
+  is_in_service and any minute in hours.opens..hours.closes { not @plans_to_work(weekday, minute) }
 }
 
 pub type Doors = open | outside_hours | holiday

@@ -60,6 +60,14 @@ pub fn next_opening(calendar: Calendar, from: Int) -> Int? {
   none
 }
 
+// The hours of the week that an office could add, going by a week that's after all of its changes
+// and holidays. There are none if it never opens then.
+pub fn hours_to_add(calendar: Calendar) -> Set<Int> {
+  week = List.filled_by(7 * 1440, minute => tick(calendar, world_minutes + 2 * 1440 + minute))
+  if not week.any(it => it.is_open) { return Set() }
+  Set.of(week.filter(it => not it.is_open).filter_map(it => it.week_hour))
+}
+
 pub data Post { minute: Int, second: Int, action: Action }
 
 // The events are in the order that they were posted.

@@ -43,6 +43,13 @@ pub fn Advice.of(state: State, period: Period, now: Minute) -> Advice {
     not result.by_office[i].beats(result.by_office[i - 1])
   }
 
+  // No manager is told to open at an hour that's already worked, or at an office that's retired.
+  claim result.best == result.by_office.first()
+  claim every advised in result.by_office {
+    state.offices.row(advised.office) is some(calendar)
+      and calendar.could_add(advised.weekday, advised.hours)
+  }
+
   var gains = Gains()
   period.each_ticket(state, (_, ticket) => {
     for wait in timeline.waits(ticket, now) {

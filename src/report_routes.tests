@@ -111,7 +111,8 @@ test "the closed handoffs agree with looking at each handoff" (seed: u64) {
 fn World.best_hour(self, office: Str) -> (Int, Int, Int)? {
   answered = @waits().filter(wait => wait.ended_by is some(:reply) and @has(wait.until()))
   var best: (Int, Int, Int)? = none
-  for hour in 0..168 {
+  calendar = @state.offices.get(office) else panic("every office has a calendar")
+  for hour in model.hours_to_add(calendar).keys().sorted() {
     saved = answered.map(wait => wait.until() - model.answered_with(@offices, wait, office, hour))
     if saved.sum() > (best?.1 else 0) { best = (hour, saved.sum(), saved.count(it => it > 0)) }
   }
