@@ -11,8 +11,6 @@ SPEC.md is silent on these. Each has the answer that the program gives today.
   and never as a reply. A reopening, or a customer's message on a closed request, starts a new wait.
 - **What does "help most" mean?** The one extra weekly hour, at one office, that would have brought
   replies forward by the most minutes in all, had each office needed the same working time.
-- **Should an hour be suggested if the office has since opened at it, or been retired?** It is, until
-  `from` is after the waits that it would have helped. The alternative is to go by today's hours too.
 - **What are "the customer's own" hours?** A calendar like an office's, which a manager supplies.
   A customer who has none can still write in, and their working minutes are reported as unknown.
 - **Can a wrong event be taken back?** No. A desk can only add events, such as a handoff back.
@@ -30,6 +28,8 @@ SPEC.md is silent on these. Each has the answer that the program gives today.
 5. What a help desk has posted is never lost or rewritten, and counts at the time that it happened,
    however late it was posted.
 6. Only a manager changes a calendar or reads a report, and a stranger sees nothing.
+7. The report never advises an hour that the office's latest hours already cover, or an office that has
+   none.
 
 ## Other rules
 - Time is counted in whole minutes. An event takes effect from the start of the minute that it's in.

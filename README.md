@@ -84,7 +84,13 @@ the `customer_unknown_minutes` of customers with no calendar. `still_waiting` is
 
 The opening hour comes from replaying each wait that was answered in the period, with one office open
 for one more hour each week. Every office takes the working time that it really took, so an earlier
-handoff only counts if the reply would have come sooner too.
+handoff only counts if the reply would have come sooner too. Each hour is measured alone, against the
+hours that were worked at the time, so **the savings of two hours can't be added up.**
+
+An office's *latest hours* are those of the last entry in its `hours_changes`, even if that date hasn't
+come yet, or else its `hours`. Whatever the period, an hour isn't suggested if they cover all sixty
+minutes of it, and the office's next best takes its place. An office whose latest hours have no shift
+gets no suggestion.
 
 On 200,000 requests, the slowest report took under 2 s. One that takes 30 s gets 504, and long waits
 bring that nearer. A wait of 27 years costs a report about 2 ms on nine-to-five calendars, and 30 ms on
@@ -124,13 +130,16 @@ doesn't rule out that the call panics or runs out of time instead.
 6. **Access.** No route lets anyone but a manager change a calendar, each route under `GET /reports/`
    needs a manager, and every route but `/healthz` needs a token. Signing in needs a token that the
    library has found in `DESK_TOKENS` or `MANAGER_TOKENS`, and only the second gives a manager's role.
+7. **No advice to open when already open.** Each hour in `best` and `by_office` has a minute that its
+   office's latest hours don't cover, and those hours have a shift.
 
 No route removes an office, or gives a request to one that has no calendar. The second is proved of
 data that this server saved from its first start.
 
-Of the opening hour, two parts are proved. Given when an office gets a request and how much work it
+Of the opening hour, three more parts are proved. Given when an office gets a request and how much work it
 needs, the replay finishes where counting each minute would, or when it really did if that's sooner.
-And `by_office` is in order of minutes saved, with ties as in NOTES.md, and none of it beats `best`.
+Given what each hour would save an office, the one that's picked saves the most of those that rule 7
+allows. And `by_office` is in order of minutes saved, with ties as in NOTES.md, and `best` is its first.
 
 ### Checked on every change to the data
 There are at most 1,000 offices. The proved rules about stored data are checked too: calendars are a

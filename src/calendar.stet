@@ -209,3 +209,19 @@ pub fn Calendar.next_opening(self, from: Minute, until: Minute) -> Minute? {
 
   none
 }
+
+// Whether adding these hours would lengthen its latest week. A retired office has none to lengthen.
+pub fn Calendar.can_extend(self, weekday: Weekday, hours: Shift) -> Bool {
+  claim result == @could_add(weekday, hours)
+
+  week = if @hours_changes.last() is some(change) { change.hours } else { @hours }
+  workday = Weekday.all.first_where(day => not week.shifts_on(day).is_empty()) else return false
+  prove @plans_to_work(workday, week.shifts_on(workday)[0].opens)  // So it's in service.
+
+  shifts = week.shifts_on(weekday)
+  for minute in hours.opens..hours.closes {
+    if not shifts.any(shift => shift.opens <= minute < shift.closes) { return true }
+  }
+
+  false
+}

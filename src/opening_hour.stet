@@ -1,5 +1,6 @@
 // The report of the opening hour that would help most.
 import json { Json }
+import ./calendar { Calendar }
 import ./capacity { Capacity }
 import ./instants { Minute }
 import ./local_time { Shift, WeekHour, Weekday, hours_per_week }
@@ -57,7 +58,10 @@ pub fn Advice.of(state: State, period: Period, now: Minute) -> Advice {
     }
   })
 
-  var by_office = gains.filter_map((office, hours) => best_hour(office, hours))
+  var by_office = gains.filter_map((office, hours) => {
+    with_office(state, office, calendar => best_hour(office, calendar, hours))
+  })
+
   by_office.sort_by(it => (-it.minutes_saved, Int(it.weekday), it.hours.opens, it.office[..]))
   Advice { best: by_office.first(), by_office }
 }
@@ -91,9 +95,24 @@ fn hours_worth_trying(state: State, jobs: [Job]) -> Map<Text, Set<WeekHour>> {
   found
 }
 
-// Of hours that help equally, this picks the first in the week.
-fn best_hour(office: Str, gains: [Gain; hours_per_week]) -> Suggestion? {
-  claim every gain in gains { gain.minutes_saved <= (result?.minutes_saved else 0) }
+spec fn could_add_hour(calendar: Calendar, hour: WeekHour) -> Bool {
+  opens = hour % 24 * 60
+  calendar.could_add(Weekday.all[hour / 24], Shift { opens, closes: opens + 60 })
+}
+
+// This picks among the hours that the office could add. Of those that help equally, it picks the
+// first in the week.
+fn best_hour(office: Str, calendar: Calendar, gains: [Gain; hours_per_week]) -> Suggestion? {
+  claim every hour in 0..hours_per_week {
+    if could_add_hour(calendar, hour) {
+      gains[hour].minutes_saved <= (result?.minutes_saved else 0)
+    }
+  }
+
+  claim if result is some(best) {
+    best.office == office and calendar.could_add(best.weekday, best.hours)
+  }
+
   claim if result is some(best) {
     best.minutes_saved > 0
       and best.minutes_saved == gains[Int(best.weekday) * 24 + best.hours.opens / 60].minutes_saved
@@ -101,13 +120,19 @@ fn best_hour(office: Str, gains: [Gain; hours_per_week]) -> Suggestion? {
 
   claim if result is some(best) {
     every earlier in 0..Int(best.weekday) * 24 + best.hours.opens / 60 {
-      gains[earlier].minutes_saved < best.minutes_saved
+      if could_add_hour(calendar, earlier) { gains[earlier].minutes_saved < best.minutes_saved }
     }
   }
 
-  hour = try gains.find_min_by(gain => -gain.minutes_saved)
-  Gain { minutes_saved, waits_shortened } = gains[hour]
-  if minutes_saved <= 0 { return none }
-  hours = Shift { opens: hour % 24 * 60, closes: (hour % 24 + 1) * 60 }
-  Suggestion { office, weekday: Weekday.all[hour / 24], hours, minutes_saved, waits_shortened }
+  var best: Suggestion? = none
+  for hour, Gain { minutes_saved, waits_shortened } in gains {
+    if minutes_saved <= (best?.minutes_saved else 0) { continue }
+    weekday = Weekday.all[hour / 24]
+    hours = Shift { opens: hour % 24 * 60, closes: (hour % 24 + 1) * 60 }
+    if calendar.can_extend(weekday, hours) {
+      best = Suggestion { office, weekday, hours, minutes_saved, waits_shortened }
+    }
+  }
+
+  best
 }

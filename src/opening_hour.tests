@@ -80,6 +80,22 @@ test "of two offices' hours that help equally, the earlier in the week comes fir
     == ["auckland monday 08:00-09:00: 60 in 1", "apia friday 08:00-09:00: 60 in 1"]
 }
 
+test "an office that is retired or always open gives way to the next" {
+  in_auckland =
+    history("auckland", "2027-02-22T08:00:00+13:00", [("2027-02-22T09:00:00+13:00", :reply)])
+  var state = state_with([late_on_friday(), in_auckland])
+  always = Weekday.all.map(day => "\"{day.name}\":[\"12:00-24:00\",\"00:00-13:00\"]").join(",")
+  change = "\"hours_changes\":[\{\"from\":\"9998-12-31\",\"hours\":\{{each("", always)}}}],"
+  state.offices.put("apia", read_calendar(nine_to_five("+13:00", change)))
+  expect advice(state) == ["auckland monday 08:00-09:00: 60 in 1"]
+}
+
+test "an office that has never had hours gets no suggestion" {
+  var state = state_with([late_on_friday()])
+  state.offices.put("apia", read_calendar(`{"utc_offset":"+13:00","hours":{}}`))
+  expect advice(state).is_empty()
+}
+
 test "no hour is suggested without an answered wait that ran into closed time" {
   opened_at = "2027-02-19T10:00:00+13:00"
   expect advice(state_with([
