@@ -1,7 +1,8 @@
 // A support request and what has happened to it. The code calls it a ticket, since "request" there
 // means an HTTP request.
 import server/store
-import ./instants { Instant }
+import ./instants { Instant, last_minute }
+import ./standing { Standing }
 
 pub const max_events = 1_000
 
@@ -44,10 +45,23 @@ fn Ticket.has_room_for(self, event: Event) -> Bool {
   is_final and (@events.size < max_events or last.action is not :closing)
 }
 
+// The standing that an event at this time would meet, after those that happened no later.
+spec fn Ticket.standing_at(self, at: Instant) -> Standing {
+  position = @events.count(it => it.at.micros <= at.micros)
+  Standing.at_opening(self).during(@events[..position], last_minute)
+}
+
 // Puts the event in its place in time, after any that happened at the same instant.
 pub fn Ticket.record(edit self, event: Event) {
   claim fails == (event.at.micros < @opened_at.micros or not (old self).has_room_for(event))
   claim if @opened_at.micros <= event.at.micros and old @events.size < 999 { succeeds }
+
+  // Until only the last place is left, no reply is turned away, nor anything else that would have
+  // changed who holds the ticket or whether its customer is waiting.
+  spec met = (old self).standing_at(event.at)
+  claim if fails and @opened_at.micros <= event.at.micros and @events.size < 1_099 {
+    event.action is not :reply and met.after(event) == met
+  }
 
   // A full ticket ends with its closing, and then takes no more. Any other can still be closed.
   claim if succeeds and @events.size >= 1_000 { @events.last()?.action is some(:closing) }
