@@ -14,8 +14,6 @@ SPEC.md is silent on these. Each has the answer that the program gives today.
 - **What are "the customer's own" hours?** A calendar like an office's, which a manager supplies.
   A customer who has none can still write in, and their working minutes are reported as unknown.
 - **Can a wrong event be taken back?** No. A desk can only add events, such as a handoff back.
-- **Should acknowledgments count toward a request's 1,000 events?** They do. After a mail loop of 999,
-  the real reply is refused, and the wait can only be closed unanswered. They could be left out.
 - **Should a desk be limited in how much it posts, or how far back?** It isn't, and nothing is removed.
   So a faulty desk can fill the memory, or make reports time out (README.md has the sizes). A quota or
   a limit on a request's age would stop that, but could refuse an import of real history.
@@ -30,6 +28,9 @@ SPEC.md is silent on these. Each has the answer that the program gives today.
 6. Only a manager changes a calendar or reads a report, and a stranger sees nothing.
 7. The report never advises an hour that the office's latest hours already cover, or an office that has
    none.
+8. A request that has 999 events takes no more acknowledgments, and no message from a customer who's
+   known to be waiting then.
+9. However full a request is, it can still be closed, and nothing that it has taken is lost.
 
 ## Other rules
 - Time is counted in whole minutes. An event takes effect from the start of the minute that it's in.
@@ -52,8 +53,5 @@ SPEC.md is silent on these. Each has the answer that the program gives today.
   A holiday can't be listed twice.
 - An id is 1 to 100 ASCII letters, digits or `-_.@+`, and doesn't start with a dot. Case matters.
 - Offices, customers' calendars and requests are never removed. To retire an office, end its hours.
-- A request may have 1,000 events. The thousandth must be a closing, no earlier than any of the
-  others, so that a full request isn't left waiting. A saved request that's full and doesn't end in a
-  closing takes one such closing more.
 - There may be 1,000 offices. A calendar may have 8 shifts a day, 200 changes of offset, 100 changes of
   hours and 2,000 holidays. A page of handoffs has 100 unless `limit` asks for up to 1,000.

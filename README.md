@@ -58,6 +58,12 @@ An event's `kind` is `customer_message`, `reply`, `acknowledgment` (an automatic
 an `Idempotency-Key` header to make a retry safe for a day. Times are RFC 3339, with any offset. An
 error has the form `{"error":"unknown_office","message":"…"}`.
 
+A request may have 1,100 events. Once it has 999, as after a mail loop, it refuses an acknowledgment,
+and a customer's message if the events so far have the customer waiting at that message's place in the
+history. So if a message is refused ahead of a late reply, post it again after the reply. Every other
+event fits, late ones too, but the 1,100th has to be a closing that's no earlier than any of the others.
+An event that doesn't fit gets 409 `too_many_events`, and changes nothing.
+
 ### Calendars
 ```json
 {
@@ -124,14 +130,18 @@ doesn't rule out that the call panics or runs out of time instead.
    request's view, a wait is only answered by a reply in the minute that it ends, and there are as many
    answered waits as replies that found the customer waiting.
 5. **What was posted stays.** No route removes or rewrites a request or an event. An event is put after
-   those that happened no later, and before the rest. One that isn't before the opening always fits in a
-   request with under 999, and a thousandth is always a closing that comes last. However full a request
-   is, a closing that's no earlier than its other events leaves it closed.
+   those that happened no later, and before the rest.
 6. **Access.** No route lets anyone but a manager change a calendar, each route under `GET /reports/`
    needs a manager, and every route but `/healthz` needs a token. Signing in needs a token that the
    library has found in `DESK_TOKENS` or `MANAGER_TOKENS`, and only the second gives a manager's role.
 7. **No advice to open when already open.** Each hour in `best` and `by_office` has a minute that its
    office's latest hours don't cover, and those hours have a shift.
+8. **A mail loop stops, and the reply still fits.** A request takes exactly the events that "The API"
+   says fit, of those that aren't before its opening, and one that it refuses changes nothing. With under
+   1,099 events, it refuses no such reply, nor anything that would have changed who held it or whether
+   the customer was waiting, going by the events before that one.
+9. **A full request can be closed.** However full it is, a closing that's no earlier than its other
+   events leaves it closed. It never has over 1,100 events, and a 1,100th is a closing that comes last.
 
 No route removes an office, or gives a request to one that has no calendar. The second is proved of
 data that this server saved from its first start.

@@ -55,6 +55,22 @@ pub spec fn Standing.during(self, events: [Event], minute: Int) -> Standing {
   if last.at.minute() <= minute { before.after(last) } else { before }
 }
 
+// Whether the ticket's first `count` events leave its customer waiting.
+pub fn is_waiting_after(ticket: Ticket, count: Size) -> Bool {
+  require count <= ticket.events.size
+  spec start = Standing.at_opening(ticket)
+  claim result == (start.during(ticket.events[..count], last_minute).status is :waiting(_))
+
+  var status = Standing.at_opening(ticket).status
+  for seen, event in ticket.events[..count] {
+    invariant status == start.during(ticket.events[..seen], last_minute).status
+
+    status = status.after(event)
+  }
+
+  status is :waiting(_)
+}
+
 // The minute of the last event that changed the standing, if any did.
 pub spec fn Standing.last_change(self, events: [Event]) -> Minute? {
   last = events.last() else return none

@@ -2,9 +2,12 @@
 // means an HTTP request.
 import server/store
 import ./instants { Instant, last_minute }
-import ./standing { Standing }
+import ./standing { Standing, is_waiting_after }
 
-pub const max_events = 1_000
+const max_events = 1_100
+
+// A ticket with this many events takes no more of what a mail loop is made of.
+const mail_loop_limit = 999
 
 pub type Action =
   | customer_message
@@ -27,6 +30,10 @@ pub type Ticket {
   claim every event in @events { @opened_at.micros <= event.at.micros }
   claim every i in 1..@events.size { @events[i - 1].at.micros <= @events[i].at.micros }
 
+  // A full ticket ends with its closing, so it can't be left waiting for ever.
+  claim @events.size <= 1_100
+  claim if @events.size == 1_100 { @events.last()?.action is some(:closing) }
+
 pub Ticket is store.Row
 
 pub fn Ticket.new(customer: Str, first_office: Str, opened_at: Instant) -> Ticket {
@@ -35,14 +42,19 @@ pub fn Ticket.new(customer: Str, first_office: Str, opened_at: Instant) -> Ticke
 
 pub type Refusal = before_opening | too_many_events
 
-// The last place is kept for a closing that no event follows, so that a ticket can't be left
-// waiting for ever. Saved data may have a ticket whose last place went to an earlier closing, and
-// that gets one place more.
-fn Ticket.has_room_for(self, event: Event) -> Bool {
-  if @events.size < max_events - 1 { return true }
-  last = @events[@events.size - 1]
-  is_final = event.action is :closing and last.at.micros <= event.at.micros
-  is_final and (@events.size < max_events or last.action is not :closing)
+// `position` is where the event would go. The last place is kept for a closing that no event
+// follows.
+fn Ticket.has_room_for(self, event: Event, position: Size) -> Bool {
+  require position <= @events.size
+
+  if @events.size < mail_loop_limit { return true }
+  if @events.size >= max_events { return false }
+  if @events.size == max_events - 1 { return event.action is :closing and position == @events.size }
+  match event.action {
+    :acknowledgment => false
+    :customer_message => not is_waiting_after(self, position)
+    :reply | :handoff(_) | :closing | :reopening => true
+  }
 }
 
 // The standing that an event at this time would meet, after those that happened no later.
@@ -53,28 +65,24 @@ spec fn Ticket.standing_at(self, at: Instant) -> Standing {
 
 // Puts the event in its place in time, after any that happened at the same instant.
 pub fn Ticket.record(edit self, event: Event) {
-  claim fails == (event.at.micros < @opened_at.micros or not (old self).has_room_for(event))
-  claim if @opened_at.micros <= event.at.micros and old @events.size < 999 { succeeds }
+  spec size = old @events.size
+  spec met = (old self).standing_at(event.at)
+  spec could_be_a_loop = event.action is :acknowledgment
+    or (event.action is :customer_message and met.status is :waiting(_))
+  spec is_final = event.action is :closing
+    and (old @events.last()?.at else old @opened_at).micros <= event.at.micros
+  claim succeeds
+    == (@opened_at.micros <= event.at.micros
+      and (size < 999 or (size < 1_099 and not could_be_a_loop) or (size == 1_099 and is_final)))
 
   // Until only the last place is left, no reply is turned away, nor anything else that would have
   // changed who holds the ticket or whether its customer is waiting.
-  spec met = (old self).standing_at(event.at)
-  claim if fails and @opened_at.micros <= event.at.micros and @events.size < 1_099 {
+  claim if fails and @opened_at.micros <= event.at.micros and size < 1_099 {
     event.action is not :reply and met.after(event) == met
   }
 
-  // A full ticket ends with its closing, and then takes no more. Any other can still be closed.
-  claim if succeeds and @events.size >= 1_000 { @events.last()?.action is some(:closing) }
-  claim if old @events.size >= 1_000 and (old @events).last()?.action is some(:closing) { fails }
-  claim if fails and event.action is :closing and @events.size < 1_000 {
-    event.at.micros < (@events.last()?.at else @opened_at).micros
-  }
-
   // However full it is, a closing that comes after everything else leaves it closed.
-  claim if event.action is :closing
-      and (old @events.last()?.at else @opened_at).micros <= event.at.micros {
-    @events.last()?.action is some(:closing)
-  }
+  claim if is_final { @events.last()?.action is some(:closing) }
 
   claim if fails { identical(self, old self) }
   claim if succeeds { is_permutation(@events, old @events + [event]) }
@@ -87,10 +95,10 @@ pub fn Ticket.record(edit self, event: Event) {
   claim if succeeds { @continues(old self) }
 
   if event.at.micros < @opened_at.micros { fail Refusal.before_opening }
-  if not @has_room_for(event) { fail Refusal.too_many_events }
   position = @events.partition_point(earlier => earlier.at.micros <= event.at.micros)
   prove @events[..position].count(it => it.at.micros <= event.at.micros) == position
   prove @events[position..].count(it => it.at.micros <= event.at.micros) == 0
+  if not @has_room_for(event, position) { fail Refusal.too_many_events }
   @events.insert(position, event)
   proof an_insertion_keeps_every_match(old @events, @events, position, @events.size)
 }

@@ -46,7 +46,7 @@ fn largest_calendar() -> Text {
   })
 
   hours = list_of(100, i => "\{\"from\":\"{time.date(days_in(i * 10))}\",\"hours\":{week}}")
-  holidays = list_of(2_000, i => "\"{time.date(days_in(1_100 + i))}\"")
+  holidays = list_of(2_000, i => "\"{time.date(days_in(1_200 + i))}\"")
   "\{\"utc_offset\":\"+12:00\",\"offset_changes\":{offsets},\"hours\":{week},"
     + "\"hours_changes\":{hours},\"holidays\":{holidays}}"
 }
@@ -59,11 +59,11 @@ fn send(api: web.Client, method: Str, path: Url, body: Str) {
 fn post_longest_history(api: web.Client) {
   opening = json.object().put("id", "1").put("customer", "sina").put("office", "apia")
   send(api, "POST", "/requests", opening.put("at", days_in(0) + 1h).finish())
-  for number in 1..=1_000 {
+  for number in 1..=1_100 {
     var event = json.object().put("at", days_in(number) + 1h)
     event = match number {
-      999 => event.put("kind", "reply")
-      1_000 => event.put("kind", "closing")
+      1_099 => event.put("kind", "reply")
+      1_100 => event.put("kind", "closing")
       else => event.put("kind", "handoff").put("to", office_ids[number % 3])
     }
 
@@ -100,7 +100,7 @@ fn expect_conflict(api: web.Client, method: Str, path: Url, body: Str, words: St
 }
 
 fn go_past_the_limits(api: web.Client) {
-  closing = json.object().put("kind", "closing").put("at", days_in(1_001)).finish()
+  closing = json.object().put("kind", "closing").put("at", days_in(1_101)).finish()
   expect_conflict(api, "POST", "/requests/1/events", closing, "too_many_events")
 
   never_open = `{"utc_offset":"+00:00","hours":{}}`
@@ -123,19 +123,20 @@ fn main() {
 
   request = json.parse(api.get("/requests/1").body)
   wait = request.at("waits").item(0)
-  if wait.at("minutes").int() != 999 * 1440 { panic("the wait is wrong") }
-  if wait.at("customer_working_minutes").int() != 999 * 240 {
+  if wait.at("minutes").int() != 1_099 * 1440 { panic("the wait is wrong") }
+  if wait.at("customer_working_minutes").int() != 1_099 * 240 {
     panic("the customer's time is wrong")
   }
 
   totals = json.parse(api.get("/reports/totals").body)
   for office in totals.at("offices").items() {
-    if office.at("held").at("working_minutes").int() != 333 * 240 { panic("a total is wrong") }
+    days = if office.at("office").text() == "apia" { 367 } else { 366 }
+    if office.at("held").at("working_minutes").int() != days * 240 { panic("a total is wrong") }
   }
 
   handoffs = json.parse(api.get("/reports/closed-handoffs?limit=1000").body)
-  if handoffs.at("total").int() != 998 { panic("a handoff is missing") }
-  if handoffs.at("handoffs").items().count() != 998 { panic("the largest page is short") }
+  if handoffs.at("total").int() != 1_098 { panic("a handoff is missing") }
+  if handoffs.at("handoffs").items().count() != 1_000 { panic("the largest page is short") }
   first_page = json.parse(api.get("/reports/closed-handoffs").body)
   if first_page.at("handoffs").items().count() != 100 { panic("the usual page isn't 100") }
 
