@@ -1,22 +1,7 @@
 # Notes
 
 ## Open questions
-SPEC.md is silent on these. Each has the answer that the program gives today.
-
-- **Whose are the minutes between a closing and a reopening?** The customer's, since every minute
-  needs an owner and no office owes a reply then. A request that stays closed stops gaining minutes,
-  unless it's handed off. Then all of the time since its closing becomes the customer's, which changes
-  `with_customer_minutes` for past periods. The alternative is to end its life at the closing.
-- **Does a wait survive a closing?** No. A closing ends it, but is counted as "closed unanswered"
-  and never as a reply. A reopening, or a customer's message on a closed request, starts a new wait.
-- **What does "help most" mean?** The one extra weekly hour, at one office, that would have brought
-  replies forward by the most minutes in all, had each office needed the same working time.
-- **What are "the customer's own" hours?** A calendar like an office's, which a manager supplies.
-  A customer who has none can still write in, and their working minutes are reported as unknown.
-- **Can a wrong event be taken back?** No. A desk can only add events, such as a handoff back.
-- **Should a desk be limited in how much it posts, or how far back?** It isn't, and nothing is removed.
-  So a faulty desk can fill the memory, or make reports time out (README.md has the sizes). A quota or
-  a limit on a request's age would stop that, but could refuse an import of real history.
+None.
 
 ## Rules that must always hold
 1. Each minute of a request belongs to exactly one office or to the customer.
@@ -41,9 +26,20 @@ SPEC.md is silent on these. Each has the answer that the program gives today.
 - A second message from a waiting customer doesn't restart their wait. A reply when nobody is waiting,
   a reopening of an open request, a closing of a closed one and a handoff to the office that already
   holds it are kept, and change nothing.
-- A closed request can be handed off. It stays closed, and its minutes up to then are the customer's.
+- A closing ends a wait, which is counted as "closed unanswered" and never as a reply. A reopening, or a
+  customer's message on a closed request, starts a new wait.
+- The minutes between a closing and a reopening are the customer's. A request that stays closed stops
+  gaining minutes, unless it's handed off. It's still closed then, and all of the minutes since its
+  closing become the customer's, which changes `with_customer_minutes` for past periods.
+- A wrong event can't be taken back. A desk can only add events, such as a handoff back.
+- A desk isn't limited in how many requests it posts, or in how old they are, so that real history can
+  be imported. README.md has the sizes at which reports get slow.
+- A customer's own hours are a calendar like an office's, which a manager supplies. A customer who has
+  none can still write in, and their working minutes are reported as unknown.
 - A handoff to a closed office is listed even if the customer wasn't waiting. Its `opens_at` is null
   if that office doesn't open within 366 days. Handoffs in the same minute are listed by request id.
+- The hour that helps most is the one extra weekly hour, at one office, that would have brought replies
+  forward by the most minutes in all, had each office needed the same working time.
 - The suggested hour starts on the hour and isn't worked on holidays. Ties go to the earliest hour
   from Monday, and then to the first office by id. If no hour would have helped, none is suggested.
 - Times are from 2000 on. An event can't be before its request's opening, or over five minutes ahead
