@@ -100,8 +100,8 @@ gets no suggestion.
 
 On 200,000 requests, the slowest report took under 2 s. One that takes 30 s gets 504, and long waits
 bring that nearer. A wait of 27 years costs a report about 2 ms on nine-to-five calendars, and 30 ms on
-the largest. The opening hour replays a wait for each office that held it, so one of 27 years with 998
-handoffs took 0.2 s among 3 offices, 18 s among 300, and got 504 among 999.
+the largest. The opening hour replays a wait for each office that held it, so one of 27 years with 1,098
+handoffs took 0.2 s among 3 offices, 17 s among 300, and got 504 among 1,000.
 
 All data is kept in memory, and a report needs room besides for the id of each request in its period.
 One that gets 507 needs a shorter period, or a higher `STET_MEMORY`.
@@ -162,10 +162,10 @@ manager's to change, offices and what was posted stay, and only a known office h
   endings an unanswered wait has.
 - **The rest of the reports:** the totals' `responses`, `response_time`, `longest_response_minutes`,
   `closed_unanswered`, `still_waiting` and customers' minutes; the closed handoffs' `total`, order,
-  pages and other fields; and the rest of the opening hour, such as which hours it tries and its sums.
-  These and a request's view are compared with a minute-by-minute model, on random worlds of 16 days, and
-  the replay on waits of 12 weeks too. A plain `stet test` tries only a few worlds, so run
-  `stet test --thorough` after changing a report.
+  pages and other fields; and the rest of the opening hour, such as which hours it tries, its sums, and
+  that it lists every office that an hour would help. These and a request's view are compared with a
+  minute-by-minute model, on random worlds of 16 days, and the replay on waits of 12 weeks too. A plain
+  `stet test` tries only a few worlds, so run `stet test --thorough` after changing a report.
 - **The reports' cost:** their time on a backlog of long waits, and their memory for an early period.
 - **The running server:** that a stranger's replies don't depend on what's stored, desks that post at
   once, retries, crashes and disk faults, and the largest calendars and history.
