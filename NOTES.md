@@ -10,12 +10,16 @@ None.
 4. An automatic acknowledgment doesn't count as a reply.
 5. What a help desk has posted is never lost or rewritten, and counts at the time that it happened,
    however late it was posted.
-6. Only a manager changes a calendar or reads a report, and a stranger sees nothing.
+6. Only a manager changes a calendar or the targets, or reads a report, and a stranger sees nothing.
 7. The report never advises an hour that the office's latest hours already cover, or an office that has
    none.
 8. A request that has 999 events takes no more acknowledgments, and no message from a customer who's
    known to be waiting then.
 9. However full a request is, it can still be closed, and nothing that it has taken is lost.
+10. A wait is missed exactly when it lasts past the minute of its `due_at`, and no handoff or
+    acknowledgment restarts its count.
+11. Each miss counts once, for one office, in one period.
+12. Every request whose customer is waiting is in the waiting list once, and no other is.
 
 ## Other rules
 - Time is counted in whole minutes. An event takes effect from the start of the minute that it's in.
@@ -42,6 +46,11 @@ None.
   forward by the most minutes in all, had each office needed the same working time.
 - The suggested hour starts on the hour and isn't worked on holidays. Ties go to the earliest hour
   from Monday, and then to the first office by id. If no hour would have helped, none is suggested.
+- A target's `from` takes effect from the start of the minute that it's in, as an event does.
+- Only a reply to a waiting customer makes later waits `next_reply`, and it does so even if the wait
+  that it answered had no target.
+- When offices tie for a miss, the one that comes first in the wait's `legs` takes it, even if it was
+  closed for that leg, or handed the request on within the minute.
 - Times are from 2000 on. An event can't be before its request's opening, or over five minutes ahead
   of the server's clock.
 - A shift stays within one day, so a night shift is written as two. Shifts may overlap. Changes of
@@ -50,4 +59,5 @@ None.
 - An id is 1 to 100 ASCII letters, digits or `-_.@+`, and doesn't start with a dot. Case matters.
 - Offices, customers' calendars and requests are never removed. To retire an office, end its hours.
 - There may be 1,000 offices. A calendar may have 8 shifts a day, 200 changes of offset, 100 changes of
-  hours and 2,000 holidays. A page of handoffs has 100 unless `limit` asks for up to 1,000.
+  hours and 2,000 holidays. A page of handoffs, or of the waiting list, has 100 unless `limit` asks for
+  up to 1,000.
