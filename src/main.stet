@@ -11,6 +11,7 @@ import ./access { Callers, manager_role }
 import ./calendar_routes
 import ./report_routes
 import ./state { database }
+import ./target_routes
 import ./ticket_routes
 
 fn add_routes(edit router: http.Router<Text>) {
@@ -24,6 +25,7 @@ fn add_routes(edit router: http.Router<Text>) {
   }
 
   calendar_routes.add_routes(edit router)
+  target_routes.add_routes(edit router)
   ticket_routes.add_routes(edit router)
   report_routes.add_routes(edit router)
   router.health("/healthz", () => true)

@@ -7,6 +7,7 @@ import server/scenarios {
   Reply, TestClient, anonymous, as_user, kill, move_clock, run_command, start,
 }
 import server/two_worlds
+import ./instants { Instant }
 import ./samples { nine_to_five }
 
 with scenarios
@@ -392,6 +393,70 @@ test "a retired office isn't advised to open, and keeps its past totals" {
   })
 }
 
+// The JSON of one entry.
+fn target(
+  from: Str = "2026-11-01T00:00:00Z",
+  clock: Str = "office",
+  first_reply: Int = 90,
+  next_reply: Int = 240,
+) -> Text {
+  json.object()
+    .put("from", from)
+    .put("clock", clock)
+    .put("first_reply", first_reply)
+    .put("next_reply", next_reply)
+    .finish()
+}
+
+fn target_list(entries: [Text]) -> Text { "\{\"targets\":[{entries.join(",")}]}" }
+
+fn put_targets(entries: [Text]) -> Reply { manager().put("/targets", target_list(entries)) }
+
+test "the targets start empty, are a manager's to replace, and survive a crash" {
+  with_server(() => {
+    expect desk().get("/targets").body == `{"targets":[]}`
+    expect desk().put("/targets", target_list([target()])).status() == 403
+    expect put_targets([target(first_reply: 5), target("2026-12-01T00:00:00Z")]).status() == 200
+    expect put_targets([target()]).status() == 200
+    kill()
+    start([])
+    expect desk().get("/targets").body
+      == `{"targets":[{"from":"2026-11-01T00:00:00Z","clock":"office","first_reply":90,"next_reply":240}]}`
+    expect put_targets([]).status() == 200
+    expect desk().get("/targets").body == `{"targets":[]}`
+  })
+}
+
+// Entries a minute apart, with the shortest and the longest target.
+fn many_targets(count: Size) -> List<Text> {
+  first = samples.minute("2026-11-01T00:00:00Z")
+  List.filled_by(count, index => {
+    target("{Instant.start_of(first + index)}", "customer", 1, 100_000)
+  })
+}
+
+test "targets that make no sense are refused, and change nothing" {
+  with_server(() => {
+    expect put_targets(many_targets(100)).status() == 200
+    refused: List<List<Text>> = [
+      [target(first_reply: 0)],
+      [target(next_reply: 100_001)],
+      [target(clock: "wall")],
+      [`{"from":"2026-11-01T00:00:00Z","clock":"office","first_reply":90}`],
+      [target(), target("2026-11-01T00:00:30Z")],
+      many_targets(2).reversed(),
+      many_targets(101),
+    ]
+
+    for entries in refused { expect put_targets(entries).status() == 400 }
+    for body in [`{}`, `{"targets":null}`] {
+      expect manager().put("/targets", body).status() == 400
+    }
+
+    expect desk().get("/targets").body == target_list(many_targets(100))
+  })
+}
+
 // On Monday evening, Sina's out-of-office notice and Apia's acknowledgment answer each other until
 // her request has 999 events.
 fn with_mail_loop(scene: fn()) {
@@ -530,6 +595,7 @@ test "a stranger sees nothing" {
         "/offices/apia",
         "/customers/sina",
         "/requests/1",
+        "/targets",
         "/reports/totals",
         "/reports/closed-handoffs",
         "/reports/opening-hour",
@@ -537,6 +603,7 @@ test "a stranger sees nothing" {
         expect stranger.get(path).status() == 401
       }
 
+      expect stranger.put("/targets", target_list([])).status() == 401
       expect stranger.post("/requests", "\{}").status() == 401
       expect stranger.post("/requests/1/events", "\{}").status() == 401
     }
@@ -550,6 +617,7 @@ test "a stranger can't tell what has been stored" {
       outsiders: [anonymous(), as_user("guest").with_header("authorization", "Bearer a-guess")],
       () => {
         _ = manager().put("/customers/sina", nine_to_five("-11:00"))
+        _ = put_targets([target()])
         open("sinas-request", "apia", "2027-02-22T09:00:00Z")
       },
     )
@@ -575,6 +643,7 @@ test "the server won't start if a help desk has a manager's token" {
 fn set_up_search(name: Str) -> Customer {
   _ = manager().put("/offices/{name}", nine_to_five("+13:00"))
   _ = manager().put("/customers/sina", nine_to_five("-11:00"))
+  _ = put_targets([target()])
   _ = open(name, name, "2027-02-19T16:00:00+13:00")
   _ = hand_off(name, name, "2027-02-19T18:00:00+13:00")
   _ = post(name, "reply", "2027-02-22T10:00:00+13:00")

@@ -5,6 +5,7 @@ import ./access { manager_role }
 import ./calendar { Calendar }
 import ./instants { last_minute }
 import ./standing { life_end }
+import ./targets { Targets }
 import ./ticket { Ticket }
 import ./timeline
 
@@ -14,6 +15,7 @@ pub type State {
   pub offices: store.Table<Text, Calendar> = store.Table(),
   pub customers: store.Table<Text, Calendar> = store.Table(),  // only those whose hours are known
   pub tickets: store.Table<Text, Ticket, store.InMemory, TicketIndexes> = store.Table(),
+  pub targets: Targets = [],
 }
 
 pub State is store.Tables
@@ -50,12 +52,16 @@ pub proof fn a_new_state_knows_every_office() { claim State {}.knows_every_offic
 pub State is saved_state.Stored {
   fn rules(before: State, after: State, edit tx: Tx) {
     // A new table won't compile until it's listed here.
-    State { offices, customers, tickets } = after
+    State { offices, customers, tickets, targets } = after
 
     by_manager = offices.all_changes(before.offices, (_, _, _) => tx.role >= manager_role)
       and customers.all_changes(before.customers, (_, _, _) => tx.role >= manager_role)
     kept_by_manager = tx.keeps_rule("only a manager changes a calendar", by_manager)
     proved require kept_by_manager
+
+    targets_by_manager = tx.role >= manager_role or targets == before.targets
+    kept_targets = tx.keeps_rule("only a manager changes the targets", targets_by_manager)
+    proved require kept_targets
 
     offices_stay = offices.all_changes(before.offices, (_, _, office) => office is not none)
     kept_offices = tx.keeps_rule("an office is never removed", offices_stay)

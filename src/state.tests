@@ -2,6 +2,7 @@
 import ./access { desk_role }
 import ./local_time { UtcOffset, Week }
 import ./samples { instant }
+import ./targets { Target }
 import ./ticket { Action, Event }
 
 fn never_open() -> Calendar {
@@ -34,6 +35,13 @@ test "only a manager changes a calendar" {
   expect is_allowed(manager_role, state => state.offices.put("auckland", never_open()))
   expect not is_allowed(desk_role, state => state.offices.put("auckland", never_open()))
   expect not is_allowed(desk_role, state => state.customers.put("sina", never_open()))
+}
+
+test "only a manager changes the targets" {
+  from = instant("2026-11-01T00:00:00Z")
+  target = Target { from, clock: :office, first_reply: 90, next_reply: 240 }
+  expect is_allowed(manager_role, state => state.targets.push(target))
+  expect not is_allowed(desk_role, state => state.targets.push(target))
 }
 
 test "an office is never removed" {
