@@ -210,6 +210,25 @@ pub fn Calendar.next_opening(self, from: Minute, until: Minute) -> Minute? {
   none
 }
 
+// Returns the working minute that comes after `work` others from `from`, if it's before `until`.
+pub fn Calendar.working_minute_after(self, work: Int, from: Minute, until: Minute) -> Minute? {
+  require work >= 0 and from <= until
+
+  var minute = from, left = work
+  while minute < until {
+    run = @run_at(minute)
+    minutes = min(run.minutes, until - minute)
+    if run.doors is :open {
+      if left < minutes { return minute + left }
+      left -= minutes
+    }
+
+    minute += minutes
+  }
+
+  none
+}
+
 // Whether adding these hours would lengthen its latest week. A retired office has none to lengthen.
 pub fn Calendar.can_extend(self, weekday: Weekday, hours: Shift) -> Bool {
   claim result == @could_add(weekday, hours)

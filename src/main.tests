@@ -84,9 +84,9 @@ fn with_offices(scene: fn()) {
   })
 }
 
-fn open(id: Str, office: Str, at: Str) -> Reply {
-  opening = json.object().put("id", id).put("customer", "sina").put("office", office).put("at", at)
-  desk().post("/requests", opening.finish())
+fn open(id: Str, office: Str, at: Str, customer: Str = "sina") -> Reply {
+  opening = json.object().put("id", id).put("customer", customer).put("office", office)
+  desk().post("/requests", opening.put("at", at).finish())
 }
 
 fn post(id: Str, kind: Str, at: Str) -> Reply {
@@ -454,6 +454,88 @@ test "targets that make no sense are refused, and change nothing" {
     }
 
     expect desk().get("/targets").body == target_list(many_targets(100))
+  })
+}
+
+fn with_target(scene: fn()) {
+  with_example(() => {
+    expect put_targets([target()]).status() == 200
+    scene()
+  })
+}
+
+// Describes the target at this path of a reply.
+fn target_at(shown: Reply, path: Str) -> Text {
+  if shown.json_at(path) == "null" { return "none" }
+  values = ["kind", "clock", "minutes", "used_minutes", "due_at", "outcome", "missed_by"].map(
+    field => shown.json_at("{path}.{field}").replace("\"", "")
+  )
+
+  values.join(" ")
+}
+
+fn target_of(id: Str, wait: Int = 0) -> Text {
+  target_at(desk().get("/requests/{id}"), "waits.{wait}.target")
+}
+
+test "a wait is measured against the targets as they now stand" {
+  with_example(() => {
+    expect target_of("1") == "none"
+    expect put_targets([target()]).status() == 200
+    expect desk().get("/requests/1").json_at("waits.0.target")
+      == `{"kind":"first_reply","clock":"office","minutes":90,"used_minutes":105,"due_at":"2026-11-20T20:30:00Z","outcome":"missed","missed_by":"apia"}`
+
+    for (first_reply, expected) in [
+      (105, "first_reply office 105 105 2026-11-20T20:45:00Z met null"),
+      (104, "first_reply office 104 105 2026-11-20T20:44:00Z missed apia"),
+      (60, "first_reply office 60 105 2026-11-20T20:00:00Z missed apia"),
+    ] {
+      expect put_targets([target(first_reply: first_reply)]).status() == 200
+      expect target_of("1") == expected
+    }
+  })
+}
+
+test "a next reply is on time until the end of the minute that it's due in" {
+  (at, expected) = each(
+    ("09:00:59", "next_reply office 240 240 2026-11-23T20:00:00Z met null"),
+    ("09:01:00", "next_reply office 240 241 2026-11-23T20:00:00Z missed pago-pago"),
+  )
+
+  with_target(() => {
+    expect post("1", "customer_message", "2026-11-20T13:00:00-11:00").status() == 201
+    expect post("1", "reply", "2026-11-23T{at}-11:00").status() == 201
+    expect target_of("1", wait: 1) == expected
+  })
+}
+
+test "the customer's clock runs while the office is closed, if they have a calendar" {
+  with_example(() => {
+    expect put_targets([target(clock: "customer")]).status() == 200
+    for customer in ["sina", "tavita"] {
+      expect open(customer, "apia", "2026-11-20T10:00:00-11:00", customer).status() == 201
+      expect post(customer, "reply", "2026-11-23T09:10:00+13:00").status() == 201
+      expect desk().get("/requests/{customer}").int_at("waits.0.office_working_minutes") == 10
+    }
+
+    expect target_of("sina") == "first_reply customer 90 420 2026-11-20T22:30:00Z missed apia"
+    expect target_of("tavita") == "first_reply office 90 10 2026-11-22T21:30:00Z met null"
+  })
+}
+
+test "a wait keeps the entry that it began under, and a closing isn't a first reply" {
+  with_example(() => {
+    shorter = target("2026-11-24T09:30:00-11:00", first_reply: 30)
+    expect put_targets([target(), shorter]).status() == 200
+    expect open("2", "pago-pago", "2026-11-24T09:00:00-11:00").status() == 201
+    expect post("2", "closing", "2026-11-24T10:00:00-11:00").status() == 201
+    expect post("2", "reopening", "2026-11-24T11:00:00-11:00").status() == 201
+    expect hand_off("2", "apia", "2026-11-24T11:15:00-11:00").status() == 201
+    expect post("2", "closing", "2026-11-24T12:00:00-11:00").status() == 201
+    expect target_of("2", wait: 0) == "first_reply office 90 60 2026-11-24T21:30:00Z closed null"
+    expect target_of("2", wait: 1)
+      == "first_reply office 30 60 2026-11-24T22:30:00Z missed pago-pago"
+    expect target_of("1") == "first_reply office 90 105 2026-11-20T20:30:00Z missed apia"
   })
 }
 

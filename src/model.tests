@@ -5,6 +5,7 @@ import time
 import ./calendar { Calendar, HoursChange, OffsetChange }
 import ./instants { Instant }
 import ./local_time { Shift, UtcOffset, Week }
+import ./targets { Target }
 import ./ticket { Action }
 
 // A world's minutes are counted from 2027-02-12 00:00 UTC, a Friday. It lasts long enough for one
@@ -60,6 +61,18 @@ pub fn next_opening(calendar: Calendar, from: Int) -> Int? {
   none
 }
 
+// The working minute that comes after `work` others, if that's under 366 days away.
+pub fn look_ahead(calendar: Calendar, from: Int, work: Int) -> Int? {
+  var worked = 0
+  for minute in from..from + 366 * 1440 {
+    if not tick(calendar, minute).is_open { continue }
+    if worked == work { return minute }
+    worked += 1
+  }
+
+  none
+}
+
 // The hours of the week that an office could add, going by a week that's after all of its changes
 // and holidays. There are none if it never opens then.
 pub fn hours_to_add(calendar: Calendar) -> Set<Int> {
@@ -81,6 +94,7 @@ pub data ModelWait {
   turns: List<(Int, Text)>,
   holders: List<Text> = [],
   ended_by: Action? = none,
+  is_first: Bool = true,  // whether no earlier wait was answered
 }
 
 pub fn ModelWait.until(self) -> Int { @from + @holders.size }
@@ -135,6 +149,10 @@ pub fn live(story: Story) -> Life {
   }
 
   if current is some(wait) { life.waits.push(wait) }
+  if life.waits.find_where(wait => wait.ended_by is some(:reply)) is some(answered) {
+    for edit later in life.waits[answered + 1..] { later.is_first = false }
+  }
+
   if is_closed { life.customer_minutes.retain(minute => minute < last_change) }
   Life { ..life, is_closed }
 }
@@ -223,6 +241,27 @@ pub fn random_calendar(edit rng: random.Rng) -> Calendar {
 
 fn random_date(edit rng: random.Rng, first_day: Int) -> time.Date {
   time.Date.from_day_number(origin / 1440 + first_day + rng.below(days_per_change))
+}
+
+// Most targets are short enough to be missed, and some outlast the world.
+pub fn random_targets(edit rng: random.Rng) -> List<Target> {
+  var targets = List<Target>()
+  for day in 0..world_days by days_per_change {
+    if rng.below(4) == 0 { continue }
+    minute = origin + day * 1440 + random_minute(edit rng, 1440)
+    targets.push(Target {
+      from: Instant { micros: (minute * 60 + rng.below(2) * 59) * 1_000_000 },
+      clock: if rng.below(2) == 0 { :office } else { :customer },
+      first_reply: random_length(edit rng),
+      next_reply: random_length(edit rng),
+    })
+  }
+
+  targets
+}
+
+fn random_length(edit rng: random.Rng) -> Int {
+  max(1, random_minute(edit rng, [400, 400, 2_000, 100_000][rng.below(4)]))
 }
 
 // A story's events fall within half a day, four days or the whole world.

@@ -3,6 +3,7 @@ import error
 import json { Json }
 import ./ids { Id }
 import ./instants { Instant, Minute, last_minute }
+import ./promise { TargetJson }
 import ./split { customer_working_minutes, is_customers_count, split_by_office }
 import ./standing { Standing, Status, life_end, standing_in }
 import ./state { State }
@@ -101,6 +102,7 @@ pub data WaitJson {
   office_working_minutes: Int,
   customer_working_minutes: Int?,
   legs: List<LegJson>,
+  target: TargetJson?,
 }
 
 WaitJson is Json { writes_null = true }
@@ -135,6 +137,7 @@ fn WaitJson.of(state: State, customer: Str, wait: Wait) -> WaitJson {
     office_working_minutes: legs.sum(leg => leg.working_minutes),
     customer_working_minutes: customer_working_minutes(state, customer, wait.from, wait.until),
     legs,
+    target: TargetJson.of(state, customer, wait),
   }
 }
 

@@ -34,6 +34,7 @@ fn World.wait(self, wait: ModelWait) -> WaitJson {
     customer_working_minutes: @customers.get(wait.customer)
       .map(ticks => { ticks[wait.from..wait.until()].count(tick => tick.is_open) }),
     legs,
+    target: @target(wait),
   }
 }
 

@@ -157,7 +157,16 @@ pub spec fn waited_in(stretch: Stretch) -> Int {
 pub type Ending = answered | closed_unanswered | still_waiting
 
 // A customer's wait for a reply. It has a leg for each turn that an office held it.
-pub data Wait { from: Minute, until: Minute, ending: Ending, legs: List<Stretch> }
+pub data Wait {
+  from: Minute,
+  until: Minute,
+  ending: Ending,
+  legs: List<Stretch>,
+  follows_an_answer: Bool,  // whether one of the ticket's earlier waits was answered
+}
+
+// The office that held it as it ended, or that still does.
+pub fn Wait.last_office(self) -> Str { @legs[@legs.size - 1].standing.office }
 
 // The customer had been waiting since `from` in each of its minutes. The legs make up the whole of
 // it, and each is with the office that held the ticket then.
@@ -245,7 +254,13 @@ pub fn waits(ticket: Ticket, now: Minute) -> List<Wait> {
       some(:handoff(_) | :acknowledgment | :customer_message | :reopening) => continue
     }
 
-    found.push(Wait { from: since, until: stretch.until, ending, legs: replace(edit legs, []) })
+    found.push(Wait {
+      from: since,
+      until: stretch.until,
+      ending,
+      legs: replace(edit legs, []),
+      follows_an_answer: found.any(wait => wait.ending is :answered),
+    })
   }
 
   found

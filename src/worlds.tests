@@ -1,7 +1,8 @@
 // Random worlds, in which tests compare the program with the model in model.tests.
 import random
 import ./instants { Instant }
-import ./model { Life, Tick, office_ids, origin, world_minutes }
+import ./model { Life, ModelWait, Tick, office_ids, origin, world_minutes }
+import ./promise { TargetJson }
 import ./state { State }
 import ./ticket { Event, Ticket }
 
@@ -48,5 +49,55 @@ pub fn World.random(seed: u64) -> World {
     world.until = world_minutes - model.random_minute(edit rng, world_minutes / 2)
   }
 
+  world.state.targets = model.random_targets(edit rng)
   world
+}
+
+// Goes through a wait a minute at a time, and then on for 366 days at its last office.
+pub fn World.target(self, wait: ModelWait) -> TargetJson? {
+  next_minute = (origin + wait.from + 1) * 60_000_000
+  entry = try @state.targets.filter(it => it.from.micros < next_minute).last()
+  minutes = if wait.is_first { entry.first_reply } else { entry.next_reply }
+  by_customer = entry.clock is :customer and @customers.has(wait.customer)
+
+  // The holder of each used minute.
+  var used = List<Text>(), due: Int? = none
+  for index, holder in wait.holders {
+    ticks = if by_customer { @customers[wait.customer][..] } else { @offices[holder][..] }
+    if not ticks[wait.from + index].is_open { continue }
+    if used.size == minutes { due = wait.from + index }
+    used.push(holder)
+  }
+
+  var missed_by: Text? = none, most = 0
+  if used.size > minutes {
+    for (_, office) in wait.turns {
+      held = used[..minutes].count(holder => holder == office)
+      if held > most { (missed_by, most) = (office, held) }
+    }
+  } else {
+    last_office = wait.turns[wait.turns.size - 1].1
+    calendar = if by_customer {
+      @state.customers.get(wait.customer)
+    } else {
+      @state.offices.get(last_office)
+    }
+
+    due = model.look_ahead(calendar else panic("it's stored"), wait.until(), minutes - used.size)
+  }
+
+  TargetJson {
+    kind: if wait.is_first { :first_reply } else { :next_reply },
+    clock: if by_customer { :customer } else { :office },
+    minutes,
+    used_minutes: used.size,
+    due_at: due.map(minute => Instant.start_of(origin + minute)),
+    outcome: match wait.ended_by {
+      _ if used.size > minutes => :missed
+      some(:reply) => :met
+      some(_) => :closed
+      none => :running
+    },
+    missed_by,
+  }
 }
