@@ -33,7 +33,7 @@ fn show_totals(_: Staff<Text>, request: Request, query: PeriodQuery) -> Totals {
 }
 
 type PageSize = Int where 1 <= it <= 1_000
-data PageQuery is http.Query { skip: Size = 0, limit: PageSize = 100 }
+pub data PageQuery is http.Query { skip: Size = 0, limit: PageSize = 100 }
 
 fn show_closed_handoffs(
   _: Staff<Text>,

@@ -1,7 +1,7 @@
 // A support request and what has happened to it. The code calls it a ticket, since "request" there
 // means an HTTP request.
 import server/store
-import ./instants { Instant, last_minute }
+import ./instants { Instant, Minute, last_minute }
 import ./standing { Standing, is_waiting_after }
 
 const max_events = 1_100
@@ -38,6 +38,12 @@ pub Ticket is store.Row
 
 pub fn Ticket.new(customer: Str, first_office: Str, opened_at: Instant) -> Ticket {
   Ticket { customer, first_office, opened_at }
+}
+
+// The ticket without its events from `minute` on.
+pub fn Ticket.before(self, minute: Minute) -> Ticket {
+  count = @events.partition_point(event => event.at.minute() < minute)
+  Ticket { ..self, events: @events[..count] }
 }
 
 pub type Refusal = before_opening | too_many_events

@@ -1,18 +1,21 @@
-// The routes by which help desks post what happens to a support request, and see its waits.
+// The routes by which help desks post what happens to a support request, and see who waits.
 import error
 import json { Json }
 import server/http { Request, Response, SignedIn }
 import server/verbs { Verbs }
 import ./ids { Id }
-import ./instants { Instant, current_minute }
+import ./instants { Instant, current_minute, last_minute }
+import ./report_routes { PageQuery }
 import ./state { database, State }
 import ./ticket { Refusal, Ticket }
 import ./ticket_json { EventJson, TicketJson }
+import ./waiting { WaitingList }
 
 pub fn add_routes(edit router: http.Router<Text>) {
   router.write("POST /requests", open_ticket)
   router.write("POST /requests/:id/events", add_event)
   router.read("GET /requests/:id", show_ticket)
+  router.read("GET /waiting", list_waiting)
 }
 
 // How far ahead of this server's clock a help desk's may be.
@@ -67,4 +70,19 @@ fn conflict_for(refusal: Refusal) -> error.Error {
 fn show_ticket(_: SignedIn<Text>, request: Request, id: Id) -> TicketJson {
   now = current_minute()
   database.read(request, state => TicketJson.of(state, id, error.found(state.tickets.get(id)), now))
+}
+
+data WaitingQuery is http.Query { office: Text?, until: Instant? }
+
+fn list_waiting(
+  _: SignedIn<Text>,
+  request: Request,
+  query: WaitingQuery,
+  page: PageQuery,
+) -> WaitingList {
+  (until, now) = (query.until?.minute() else last_minute, current_minute())
+  database.read(request, state => {
+    if query.office is some(office) { refuse_unknown_office(state, office) }
+    WaitingList.of(state, query.office, until, now, page.skip, page.limit)
+  })
 }

@@ -1,7 +1,7 @@
 // Random worlds, in which tests compare the program with the model in model.tests.
 import random
 import ./instants { Instant }
-import ./model { Life, ModelWait, Tick, office_ids, origin, world_minutes }
+import ./model { Life, ModelWait, Story, Tick, office_ids, origin, world_minutes }
 import ./promise { TargetJson }
 import ./state { State }
 import ./ticket { Event, Ticket }
@@ -12,6 +12,7 @@ pub data World {
   state: State = State {},
   offices: Map<Text, List<Tick>> = Map(),
   customers: Map<Text, List<Tick>> = Map(),
+  stories: List<Story> = [],
   lives: List<Life> = [],
   from: Int = 0,
   until: Int = world_minutes,
@@ -42,6 +43,7 @@ pub fn World.random(seed: u64) -> World {
 
     world.state.tickets.put("{number}", ticket)
     world.lives.push(model.live(story))
+    world.stories.push(story)
   }
 
   if rng.below(2) == 0 {

@@ -1,0 +1,93 @@
+import tasks
+import ./instants { first_minute, last_minute }
+import ./model { Story, origin }
+import ./samples { apia, history, minute, pago_pago }
+import ./totals { Totals }
+import ./worlds { World }
+
+// Lives through each story again, without the events from `until` on.
+fn World.waiting_at(self, until: Int) -> List<WaitingRow> {
+  var rows = List<WaitingRow>()
+  for number, story in @stories {
+    if story.opened >= until { continue }
+    life = model.live(Story { ..story, events: story.events.filter(post => post.minute < until) })
+    var wait = copy life.waits.first_where(it => it.ended_by is none) else continue
+    wait.holders.truncate(until - wait.from)
+    rows.push(WaitingRow {
+      request: "{number}",
+      customer: story.customer,
+      office: wait.turns[wait.turns.size - 1].1,
+      from: Instant.start_of(origin + wait.from),
+      minutes: wait.holders.size,
+      target: @target(wait),
+    })
+  }
+
+  // The sort is stable, so each of these settles the ties of the next.
+  rows.sort_by(row => row.from.micros)
+  rows.sort_by(row => row.target?.due_at?.micros else 0)
+  rows
+}
+
+test "the waiting list agrees with living through each request, and with the totals" (seed: u64) {
+  set_time_limit(120s)
+  world = World.random(seed)
+  an_events_minute = world.stories[0].events.first()?.minute else world.stories[0].opened
+  for after in [world.until, an_events_minute, an_events_minute + 1, last_minute - origin] {
+    (until, expected) = (origin + after, world.waiting_at(after))
+    expect WaitingList.of(world.state, none, until, worlds.now, skip: 0, limit: 9)
+      == WaitingList { total: expected.size, waiting: expected }
+    expect WaitingList.of(world.state, none, until, worlds.now, skip: 1, limit: 2) == WaitingList {
+      total: expected.size,
+      waiting: expected[min(1, expected.size)..].first_items(2),
+    }
+
+    for totals in Totals.of(world.state, Period { from: first_minute, until }, worlds.now).offices {
+      own = WaitingList.of(world.state, totals.office, until, worlds.now, skip: 0, limit: 9)
+      expect own.waiting == expected.filter(row => row.office == totals.office)
+      expect own.total == totals.still_waiting
+    }
+  }
+}
+
+fn state_with(ticket: Ticket) -> State {
+  var state = State {}
+  state.offices.put("apia", apia())
+  state.offices.put("pago-pago", pago_pago())
+  state.tickets.put("1", ticket)
+  state
+}
+
+test "events from a clock that's a little ahead count, unless they're from `until` on" {
+  state = state_with(history("apia", "2027-02-22T09:00:00Z", [
+    ("2027-02-22T10:02:00Z", :handoff("pago-pago")),
+    ("2027-02-22T10:04:00Z", :reply),
+  ]))
+
+  now = minute("2027-02-22T10:00:00Z")
+  (ahead, expected) = each((0, "apia 60"), (2, "apia 60"), (4, "pago-pago 62"), (5, ""))
+  listed = WaitingList.of(state, none, now + ahead, now, skip: 0, limit: 9).waiting
+  expect listed.map(row => "{row.office} {row.minutes}").join(",") == expected
+}
+
+test "rows that tie are in the order of their ids" {
+  ticket = history("apia", "2027-02-22T09:00:30Z", [])
+  var state = state_with(ticket)
+  state.tickets.put("2", history("apia", "2027-02-22T09:00:00Z", []))
+  state.tickets.put("10", ticket)
+  listed = WaitingList.of(state, none, last_minute, worlds.now, skip: 0, limit: 9).waiting
+  expect listed.map(row => row.request) == ["1", "10", "2"]
+}
+
+test "closed requests cost the waiting list no time and no memory" {
+  var state = state_with(history("apia", "2027-02-22T09:00:00Z", []))
+  closed = history("apia", "2027-02-22T09:00:00Z", [("2027-02-22T10:00:00Z", :closing)])
+  for number in 0..20_000 { state.tickets.put("{number.zero_pad(100)}", closed) }
+
+  // Just reading each of them 1,000 times would take several times as long.
+  tasks.isolated(limits: tasks.Limits { cpu: :total(200ms), memory: 1 << 20 }, () => {
+    for _ in 0..1_000 {
+      expect WaitingList.of(state, none, last_minute, worlds.now, skip: 0, limit: 9).total == 1
+    }
+  })
+}
