@@ -616,6 +616,52 @@ test "a request at a retired office heads the list, until it's handed on" {
   })
 }
 
+// Describes each count of the targets report that isn't 0.
+fn counts_in(query: Str) -> List<Text> {
+  report = manager().get("/reports/targets?{query}")
+  var found = List<Text>()
+  for index in 0..report.int_at("offices.size") {
+    for field in ["first_reply.met", "first_reply.missed", "next_reply.met", "next_reply.missed"] {
+      count = report.int_at("offices.{index}.{field}")
+      if count != 0 {
+        found.push("{report.text_at("offices.{index}.office")} {field} {count}")
+      }
+    }
+  }
+
+  found
+}
+
+test "the targets report lists every office, and a met wait is for the one that answered" {
+  with_example(() => {
+    zeros = `"first_reply":{"met":0,"missed":0},"next_reply":{"met":0,"missed":0}`
+    offices = ["apia", "auckland", "pago-pago"].map(id => "\{\"office\":\"{id}\",{zeros}}")
+    expect manager().get("/reports/targets").body == "\{\"offices\":[{offices.join(",")}]}"
+    expect desk().get("/reports/targets").status() == 403
+
+    expect put_targets([target(first_reply: 105)]).status() == 200
+    expect counts_in("") == ["pago-pago first_reply.met 1"]
+    expect post("1", "customer_message", "2026-11-20T13:00:00-11:00").status() == 201
+    expect counts_in("") == ["pago-pago first_reply.met 1", "pago-pago next_reply.missed 1"]
+  })
+}
+
+test "a miss counts in the minute that it was due, and a late reply can take it back" {
+  with_three_unanswered(() => {
+    expect counts_in("until=2026-11-20T20:30:00Z").is_empty()
+    expect counts_in("from=2026-11-20T20:30:00Z&until=2026-11-21T00:00:00Z")
+      == ["apia first_reply.missed 1", "pago-pago first_reply.missed 1"]
+    expect counts_in("from=2026-11-21T00:00:00Z&until=2026-12-01T00:00:00Z")
+      == ["apia first_reply.missed 1"]
+
+    expect post("b", "reply", "2026-11-20T10:00:00-11:00").status() == 201
+    expect post("a", "reply", "2026-12-02T10:00:00+13:00").status() == 201
+    expect counts_in("from=2026-11-01T00:00:00Z&until=2026-12-01T00:00:00Z")
+      == ["apia first_reply.missed 2", "pago-pago first_reply.met 1"]
+    expect counts_in("from=2026-12-01T00:00:00Z").is_empty()
+  })
+}
+
 // On Monday evening, Sina's out-of-office notice and Apia's acknowledgment answer each other until
 // her request has 999 events.
 fn with_mail_loop(scene: fn()) {
@@ -731,6 +777,24 @@ test "events that are posted at once are all kept, and give the same wait in any
   })
 }
 
+test "a desk that polls while others write sees each request once, with one of the targets" {
+  with_three_unanswered(() => {
+    replies = simulate(only: [], () => tasks.map_index(4, caller => match caller {
+      0 => put_targets([target(first_reply: 30)])
+      1 => put_targets([target(first_reply: 60)])
+      2 => hand_off("a", "pago-pago", "2026-11-20T16:45:00+13:00")
+      else => desk().get("/waiting")
+    }))
+
+    expect replies.map(reply => reply.status()) == [200, 200, 201, 200]
+    expect order_of(replies[3]).sorted() == ["a", "b", "c"]
+    seen = replies[3].int_at("waiting.1.target.minutes")
+    expect seen is 30 | 60 | 90 and replies[3].int_at("waiting.2.target.minutes") == seen
+    saved = desk().get("/targets").body
+    expect saved == replies[0].body or saved == replies[1].body
+  })
+}
+
 test "whatever fails, an accepted event is kept, and a retry doesn't record it twice" {
   with_offices(() => {
     expect open("1", "apia", "2027-02-22T09:00:00+13:00").status() == 201
@@ -759,6 +823,7 @@ test "a stranger sees nothing" {
         "/reports/totals",
         "/reports/closed-handoffs",
         "/reports/opening-hour",
+        "/reports/targets",
       ] {
         expect stranger.get(path).status() == 401
       }

@@ -52,7 +52,7 @@ fn Promise.used_minutes(self, state: State, wait: Wait) -> Int {
 
 // Returns the first used minute beyond the target, if that's before `horizon`. After its `until`,
 // the wait is supposed to go on at its last office.
-fn Promise.due_before(self, state: State, wait: Wait, horizon: Minute) -> Minute? {
+pub fn Promise.due_before(self, state: State, wait: Wait, horizon: Minute) -> Minute? {
   require wait.until <= horizon
 
   var left: Int = @minutes
@@ -75,7 +75,7 @@ pub fn Promise.due_at(self, state: State, wait: Wait) -> Minute? {
 
 // Returns the office that held most of the used minutes before `due`. Of those that tie, it's the
 // one whose first leg came first.
-fn Promise.blame(self, state: State, wait: Wait, due: Minute) -> Text {
+pub fn Promise.blame(self, state: State, wait: Wait, due: Minute) -> Text {
   var held = Map<Text, Int>()
   for Stretch { from, until, standing, .. } in wait.legs {
     if from >= due { break }

@@ -7,12 +7,14 @@ import ./instants { Instant, current_minute, first_minute, last_minute }
 import ./opening_hour { Advice }
 import ./period { Period }
 import ./state { database }
+import ./target_report { TargetReport }
 import ./totals { Totals }
 
 pub fn add_routes(edit router: http.Router<Text>) {
   router.read("GET /reports/totals", show_totals)
   router.read("GET /reports/closed-handoffs", show_closed_handoffs)
   router.read("GET /reports/opening-hour", show_opening_hour)
+  router.read("GET /reports/targets", show_targets)
 }
 
 data PeriodQuery is http.Query { from: Instant?, until: Instant? }
@@ -48,4 +50,9 @@ fn show_closed_handoffs(
 fn show_opening_hour(_: Staff<Text>, request: Request, query: PeriodQuery) -> Advice {
   (period, now) = (query.period(), current_minute())
   database.read(request, state => Advice.of(state, period, now))
+}
+
+fn show_targets(_: Staff<Text>, request: Request, query: PeriodQuery) -> TargetReport {
+  (period, now) = (query.period(), current_minute())
+  database.read(request, state => TargetReport.of(state, period, now))
 }

@@ -5,9 +5,12 @@ import time
 import ./handoffs { ClosedHandoff }
 import ./local_time { Weekday }
 import ./model { ModelHandoff, ModelWait, office_ids, origin }
+import ./promise { ReplyKind }
+import ./targets { Target }
 import ./ticket { Event, Ticket }
 import ./state { State }
 import ./samples
+import ./target_report { Counts, OfficeTargets }
 import ./totals { OfficeTotals, Tally }
 import ./worlds { World, now }
 
@@ -137,6 +140,42 @@ test "the opening hour agrees with trying every hour at every office" (seed: u64
   })
 }
 
+test "the targets report agrees with looking at each wait, however its period is cut" (seed: u64) {
+  set_time_limit(120s)
+  world = World.random(seed)
+
+  // The minute that each wait counts in, its office and its target.
+  counted = world.waits().filter_map(wait => {
+    target = try world.target(wait)
+    match target.outcome {
+      :met => (origin + wait.until(), wait.turns[wait.turns.size - 1].1, target)
+      :missed => ((try target.due_at).minute(), try target.missed_by, target)
+      :closed | :running => none
+    }
+  })
+
+  var periods: List<Period> = [world.period(), Period { from: first_minute, until: last_minute }]
+  for (minute, _, _) in counted {
+    periods.push(Period { from: first_minute, until: minute })
+    periods.push(Period { from: minute, until: minute + 1 })
+    periods.push(Period { from: minute + 1, until: last_minute })
+  }
+
+  for period in periods {
+    expect TargetReport.of(world.state, period, now).offices == office_ids.map(office => {
+      own = counted
+        .filter(it => period.from <= it.0 < period.until and it.1 == office)
+        .map(it => it.2)
+      counts = ReplyKind.all.map(kind => Counts {
+        met: own.count(it => it.kind == kind and it.outcome is :met),
+        missed: own.count(it => it.kind == kind and it.outcome is :missed),
+      })
+
+      OfficeTargets { office, first_reply: counts[0], next_reply: counts[1] }
+    })
+  }
+}
+
 // Requests that were opened in 2000, passed between the offices, and answered in 2027.
 fn random_backlog(seed: u64) -> State {
   var rng = random.new(seed), state = State {}
@@ -153,6 +192,8 @@ fn random_backlog(seed: u64) -> State {
     state.tickets.put("{number}", ticket)
   }
 
+  from = Instant.start_of(first_minute)
+  state.targets = [Target { from, clock: :office, first_reply: 100_000, next_reply: 100_000 }]
   state
 }
 
@@ -164,6 +205,7 @@ test "no report takes long over a backlog of the longest waits" (seed: u64) {
     _ = Totals.of(state, all_time, now)
     _ = ClosedHandoffs.of(state, all_time, skip: 0, limit: 1_000)
     _ = Advice.of(state, all_time, now)
+    _ = TargetReport.of(state, all_time, now)
   })
 }
 
@@ -179,5 +221,6 @@ test "a report on an early period needs no memory for the requests that came aft
     expect Totals.of(state, earlier, now).offices == [OfficeTotals { office: "apia" }]
     expect ClosedHandoffs.of(state, earlier, skip: 0, limit: 1).total == 0
     expect Advice.of(state, earlier, now).best is none
+    expect TargetReport.of(state, earlier, now).offices == [OfficeTargets { office: "apia" }]
   })
 }
