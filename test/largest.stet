@@ -1,5 +1,5 @@
-// Sends the built server the largest calendars and the longest history that it allows, kills it,
-// and asks the restarted server for each report. Then it adds a backlog of the longest waits, and
+// Sends the built server the largest calendars, targets and history that it allows, kills it, and
+// asks the restarted server for each report. Then it adds a backlog of the longest waits, and
 // checks that no more is accepted.
 import exec
 import json
@@ -51,6 +51,20 @@ fn largest_calendar() -> Text {
     + "\"hours_changes\":{hours},\"holidays\":{holidays}}"
 }
 
+// They begin at the earliest time that's allowed, and each is the longest.
+fn largest_targets() -> Text {
+  entries = list_of(100, i => {
+    json.object()
+      .put("from", Moment.from_seconds(946_684_800) + 1m * i)
+      .put("clock", "office")
+      .put("first_reply", 100_000)
+      .put("next_reply", 100_000)
+      .finish()
+  })
+
+  "\{\"targets\":{entries}}"
+}
+
 fn send(api: web.Client, method: Str, path: Url, body: Str) {
   _ = api.request(path, web.Request { method, body: :bytes("application/json", body) })
 }
@@ -92,6 +106,40 @@ fn answer_a_backlog(api: web.Client) {
   }
 }
 
+// The longest history uses 240 minutes a day, so it's due on the day that Pago Pago's 139th turn
+// begins. Apia and Auckland have each had 139 whole days by then, and Apia had the first.
+fn check_its_target(api: web.Client) {
+  request = json.parse(api.get("/requests/1").body)
+  if request.at("waits").item(0).at("target").at("used_minutes").int() != 1_099 * 240 {
+    panic("the used minutes are wrong")
+  }
+
+  report = json.parse(api.get("/reports/targets").body)
+  for office in report.at("offices").items() {
+    missed = if office.at("office").text() == "apia" { 1 } else { 0 }
+    if office.at("first_reply").at("missed").int() != missed { panic("the miss is misplaced") }
+  }
+
+  listed = json.parse(api.get("/waiting?until={days_in(1_099)}").body)
+  if listed.at("waiting").item(0).at("target").at("missed_by").text() != "apia" {
+    panic("the wait isn't listed as it stood")
+  }
+}
+
+// More than the largest page of requests, which have been waiting for a day.
+fn list_a_crowd(api: web.Client) {
+  for number in 0..1_001 {
+    opening = json.object().put("id", "new-{number}").put("customer", "sina").put("office", "apia")
+    send(api, "POST", "/requests", opening.put("at", Clock.now() - day).finish())
+  }
+
+  listed = json.parse(api.get("/waiting?limit=1000").body)
+  if listed.at("total").int() != 1_001 { panic("a waiting request is missing") }
+  if listed.at("waiting").items().count() != 1_000 { panic("the largest page is short") }
+  first_page = json.parse(api.get("/waiting").body)
+  if first_page.at("waiting").items().count() != 100 { panic("the usual page isn't 100") }
+}
+
 // Sends a request that has to be refused with 409, for a reason that has these words.
 fn expect_conflict(api: web.Client, method: Str, path: Url, body: Str, words: Str) {
   sent = api.send(path, web.Request { method, body: :bytes("application/json", body) })
@@ -116,6 +164,7 @@ fn main() {
   calendar = largest_calendar()
   for office in office_ids { send(api, "PUT", "/offices/{office}", calendar) }
   send(api, "PUT", "/customers/sina", calendar)
+  send(api, "PUT", "/targets", largest_targets())
   post_longest_history(api)
 
   _ = exec.stop(server, :kill, 0s)
@@ -143,7 +192,9 @@ fn main() {
   advice = json.parse(api.get("/reports/opening-hour").body)
   if advice.at("best").at("minutes_saved").int() <= 0 { panic("no hour was suggested") }
 
+  check_its_target(api)
   answer_a_backlog(api)
+  list_a_crowd(api)
   go_past_the_limits(api)
   if exec.stop(server, :term, 10s) is not :exited(0) { panic("the server didn't stop cleanly") }
 }
