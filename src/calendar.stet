@@ -213,9 +213,16 @@ pub fn Calendar.next_opening(self, from: Minute, until: Minute) -> Minute? {
 // Returns the working minute that comes after `work` others from `from`, if it's before `until`.
 pub fn Calendar.working_minute_after(self, work: Int, from: Minute, until: Minute) -> Minute? {
   require work >= 0 and from <= until
+  claim if result is some(found) {
+    from <= found < until and @is_open_at(found) and @open_count(from, found) == work
+  } else {
+    @open_count(from, until) <= work
+  }
 
   var minute = from, left = work
   while minute < until {
+    invariant from <= minute <= until and 0 <= left and left == work - @open_count(from, minute)
+
     run = @run_at(minute)
     minutes = min(run.minutes, until - minute)
     if run.doors is :open {

@@ -20,6 +20,8 @@ pub data TargetReport is Json { offices: List<OfficeTargets> }
 data Score { office: Text, at: Minute, kind: ReplyKind, is_met: Bool }
 
 fn Score.of(state: State, customer: Str, wait: Wait) -> Score? {
+  proved require wait.is_whole()
+
   promise = try Promise.of(state, customer, wait)
   if promise.due_before(state, wait, wait.until) is some(due) {
     office = promise.blame(state, wait, due)

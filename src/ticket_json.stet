@@ -122,6 +122,8 @@ spec fn WaitJson.is_true_of(self, state: State, ticket: Ticket) -> Bool {
 }
 
 fn WaitJson.of(state: State, customer: Str, wait: Wait) -> WaitJson {
+  proved require wait.is_whole()
+  claim if result.target is some(target) { target.is_fair(result.until.minute()) }
   claim result.minutes == wait.until - wait.from and result.ending == wait.ending
   claim result.from.minute() == wait.from and result.until.minute() == wait.until
   claim every ticket: Ticket {
@@ -197,6 +199,10 @@ pub fn TicketJson.of(state: State, id: Str, ticket: Ticket, now: Minute) -> Tick
   claim every wait in result.waits { wait.is_true_of(state, ticket) }
   claim every wait in result.waits {
     if wait.ending is :answered { timeline.has_event(ticket, :reply, wait.until.minute()) }
+  }
+
+  claim every wait in result.waits {
+    if wait.target is some(target) { target.is_fair(wait.until.minute()) }
   }
 
   claim result.waits.count(wait => wait.ending is :answered)

@@ -168,6 +168,18 @@ pub data Wait {
 // The office that held it as it ended, or that still does.
 pub fn Wait.last_office(self) -> Str { @legs[@legs.size - 1].standing.office }
 
+// Its legs run in order from its start to its end.
+pub spec fn Wait.is_whole(self) -> Bool {
+  @legs.size > 0
+    and @legs[0].from == @from
+    and @legs[@legs.size - 1].until == @until
+    and (every i in 1..@legs.size { @legs[i - 1].until == @legs[i].from })
+    and (every leg in @legs { @from <= leg.from and leg.until <= @until })
+    and every j in 0..@legs.size {
+      every i in 0..j { @legs[i].until <= @legs[j].from }
+    }
+}
+
 // The customer had been waiting since `from` in each of its minutes. The legs make up the whole of
 // it, and each is with the office that held the ticket then.
 pub spec fn Wait.is_true_of(self, ticket: Ticket) -> Bool {
@@ -190,6 +202,7 @@ pub fn waits(ticket: Ticket, now: Minute) -> List<Wait> {
   // No minute is in two, and no other minute is in one.
   claim every i in 1..result.size { result[i - 1].until <= result[i].from }
   claim every wait in result { wait.is_true_of(ticket) }
+  claim every wait in result { wait.is_whole() }
   claim result.sum(wait => wait.until - wait.from) == stretches(ticket, now).sum(waited_in)
 
   // Only a reply answers a wait, and only a closing ends one unanswered.
@@ -205,6 +218,10 @@ pub fn waits(ticket: Ticket, now: Minute) -> List<Wait> {
   // Each reply to a waiting customer answers one wait, even if that took under a minute.
   claim result.count(wait => wait.ending is :answered)
     == Standing.at_opening(ticket).answers(ticket.events)
+
+  claim every i in 0..result.size {
+    result[i].follows_an_answer == result[..i].any(wait => wait.ending is :answered)
+  }
 
   all = stretches(ticket, now)
   var found = List<Wait>(), legs = List<Stretch>()
@@ -235,6 +252,10 @@ pub fn waits(ticket: Ticket, now: Minute) -> List<Wait> {
 
     invariant settled <= reached
     invariant every i in 1..legs.size { legs[i - 1].until == legs[i].from }
+    invariant every j in 0..legs.size {
+      every i in 0..j { legs[i].until <= legs[j].from }
+    }
+
     invariant (legs.last()?.until else reached) == reached
     invariant found.count(wait => wait.ending is :answered) == all[..seen].count(is_answered)
     invariant every wait in found { wait.until <= settled }
