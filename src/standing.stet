@@ -97,6 +97,45 @@ pub spec fn life_end(ticket: Ticket, now: Minute) -> Minute {
   if standing_in(ticket, last_minute).status is :closed { changed } else { max(changed, now) }
 }
 
+// If just the first `count` events had happened by `minute`, they alone give its standing.
+pub proof fn later_events_change_nothing(
+  start: Standing,
+  events: [Event],
+  count: Int,
+  minute: Int,
+) {
+  require 0 <= count <= events.size
+  require every i in 0..events.size { (events[i].at.minute() <= minute) == (i < count) }
+  claim start.during(events, minute) == start.during(events[..count], last_minute)
+  decreases events.size
+
+  if events.size > 0 {
+    later_events_change_nothing(
+      start,
+      events[..events.size - 1],
+      min(count, events.size - 1),
+      minute,
+    )
+  }
+}
+
+// So the waiting list can't miss anyone by skipping the tickets whose lives had ended.
+pub proof fn nothing_changes_after_the_last_change(start: Standing, events: [Event], minute: Int) {
+  require every i in 1..events.size { events[i - 1].at.minute() <= events[i].at.minute() }
+  claim if (start.last_change(events) else minute) <= minute {
+    start.during(events, minute) == start.during(events, last_minute)
+  }
+
+  decreases events.size
+
+  last = events.last() else return
+  if last.at.minute() <= minute {
+    later_events_change_nothing(start, events, events.size, minute)
+  } else {
+    nothing_changes_after_the_last_change(start, events[..events.size - 1], minute)
+  }
+}
+
 spec fn is_handoff_or_acknowledgment(action: Action) -> Bool {
   action is :handoff(_) | :acknowledgment
 }

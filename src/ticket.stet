@@ -2,7 +2,7 @@
 // means an HTTP request.
 import server/store
 import ./instants { Instant, Minute, last_minute }
-import ./standing { Standing, is_waiting_after }
+import ./standing { Standing, is_waiting_after, standing_in }
 
 const max_events = 1_100
 
@@ -42,7 +42,11 @@ pub fn Ticket.new(customer: Str, first_office: Str, opened_at: Instant) -> Ticke
 
 // The ticket without its events from `minute` on.
 pub fn Ticket.before(self, minute: Minute) -> Ticket {
+  claim result.customer == @customer and result.opened_at == @opened_at
+  claim standing_in(result, last_minute) == standing_in(self, minute - 1)
+
   count = @events.partition_point(event => event.at.minute() < minute)
+  proof standing.later_events_change_nothing(Standing.at_opening(self), @events, count, minute - 1)
   Ticket { ..self, events: @events[..count] }
 }
 

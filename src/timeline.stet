@@ -219,6 +219,14 @@ pub fn waits(ticket: Ticket, now: Minute) -> List<Wait> {
   claim result.count(wait => wait.ending is :answered)
     == Standing.at_opening(ticket).answers(ticket.events)
 
+  // A customer who's waiting has the last wait, at the office that holds the ticket.
+  spec latest = standing_in(ticket, last_minute)
+  claim if result.last() is some(wait) and wait.ending is :still_waiting {
+    wait.legs.last()?.standing == latest and latest.status == :waiting(wait.from)
+  } else {
+    latest.status is not :waiting(_)
+  }
+
   claim every i in 0..result.size {
     result[i].follows_an_answer == result[..i].any(wait => wait.ending is :answered)
   }
@@ -248,6 +256,14 @@ pub fn waits(ticket: Ticket, now: Minute) -> List<Wait> {
 
     invariant every minute in settled..reached {
       standing_in(ticket, minute).status == :waiting(settled)
+    }
+
+    invariant if found.last() is some(wait) and wait.ending is :still_waiting {
+      seen == all.size
+        and wait.legs.last()?.standing == latest
+        and latest.status == :waiting(wait.from)
+    } else {
+      seen < all.size or latest.status is not :waiting(_)
     }
 
     invariant settled <= reached

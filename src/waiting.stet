@@ -1,8 +1,9 @@
 // The list of who is waiting, in the order to answer them.
 import json { Json }
 import ./instants { Instant, Minute }
-import ./period { Period }
+import ./period { Period, visit_ticket }
 import ./promise { Promise, TargetJson }
+import ./standing { Standing, standing_in }
 import ./state { State }
 import ./ticket { Ticket }
 import ./timeline { Wait }
@@ -21,6 +22,27 @@ WaitingRow is Json { writes_null = true }
 // `total` counts those on every page.
 pub data WaitingList is Json { total: Int, waiting: List<WaitingRow> }
 
+// Whether its customer was waiting in the minute before `until`, at `office` if that's given.
+spec fn was_waiting(ticket: Ticket, office: Str?, until: Int) -> Bool {
+  then = standing_in(ticket, until - 1)
+  ticket.opened_at.minute() < until
+    and then.status is :waiting(_)
+    and if office is some(wanted) { then.office == wanted }
+}
+
+spec fn is_listed(state: State, request: Text, office: Str?, until: Int) -> Bool {
+  state.tickets.row(request) is some(ticket) and was_waiting(ticket, office, until)
+}
+
+spec fn WaitingRow.is_true_of(self, state: State, until: Int) -> Bool {
+  ticket = state.tickets.row(@request) else return false
+  then = standing_in(ticket, until - 1)
+  @customer == ticket.customer
+    and @office == then.office
+    and then.status == :waiting(@from.minute())
+    and if @target is some(target) { target.is_fair(@from.minute() + @minutes) }
+}
+
 // What a row is sorted by. The rest is only worked out for the page, since a long wait's used
 // minutes are slow to count.
 data Place { due: Minute?, from: Minute, request: Text }
@@ -34,36 +56,151 @@ pub fn WaitingList.of(
   skip: Size,
   limit: Size,
 ) -> WaitingList {
+  claim result.total == state.tickets.entries().count(row => was_waiting(row.1, office, until))
+  claim result.waiting.size == min(limit, max(0, result.total - skip))
+  claim every row in result.waiting { row.is_true_of(state, until) }
+
+  // No page has a request twice, or one that wasn't waiting. A page that has room has all that
+  // were.
+  claim every request: Text {
+    spec times = result.waiting.count(row => row.request == request)
+    spec owed = if is_listed(state, request, office, until) { 1 } else { 0 }
+    times <= owed and if skip == 0 and result.total <= limit { times == owed }
+  }
+
   var places = find_all(state, office, until, now)
   places.sort_by(it => (it.due is not none, it.due else 0, it.from, it.request[..]))
   page = places[min(skip, places.size)..].first_items(limit)
-  WaitingList {
-    total: places.size,
-    waiting: page.map(it => describe(state, it.request, until, now)),
+  waiting = page.map(it => describe(state, it.request, until, now))
+  prove every request: Text {
+    places.count(it => it.request == request)
+      == if is_listed(state, request, office, until) { 1 } else { 0 }
   }
+
+  prove every request: Text {
+    page.count(it => it.request == request) <= places.count(it => it.request == request)
+  }
+
+  prove every request: Text {
+    waiting.count(row => row.request == request) == page.count(it => it.request == request)
+  }
+
+  WaitingList { total: places.size, waiting }
 }
 
 fn find_all(state: State, office: Str?, until: Minute, now: Minute) -> List<Place> {
-  var places = List<Place>()
-  Period { from: until, until }.each_ticket(state, (request, ticket) => {
-    wait = wait_under_way(ticket, until, now) else return
-    if office is some(wanted) and wait.last_office() != wanted { return }
-    promise = Promise.of(state, ticket.customer, wait)
-    due = if promise is some(it) { it.due_at(state, wait) } else { none }
-    places.push(Place { due, from: wait.from, request })
-  })
+  claim every request: Text {
+    result.count(it => it.request == request)
+      == if is_listed(state, request, office, until) { 1 } else { 0 }
+  }
 
+  claim result.size == state.tickets.entries().count(row => was_waiting(row.1, office, until))
+
+  var places = List<Place>()
+  period = Period { from: until, until }
+  ids = period.ticket_ids(state)
+  for seen, id in ids {
+    invariant places.map(it => it.request)
+      == ids[..seen].filter(it => is_listed(state, it, office, until))
+
+    visit_ticket(state, id, ticket => {
+      if Place.of(state, id, ticket, office, until, now) is some(place) { places.push(place) }
+    })
+  }
+
+  proof the_index_skips_nobody(state, ids, office, until)
   places
+}
+
+proof fn the_index_skips_nobody(state: State, ids: [Text], office: Str?, until: Minute) {
+  spec rows = state.tickets.entries()
+  spec period = Period { from: until, until }
+
+  require identical(ids, rows.filter(row => period.may_have(row.1)).map(row => row.0))
+
+  spec listed = ids.filter(it => is_listed(state, it, office, until))
+  claim listed.size == rows.count(row => was_waiting(row.1, office, until))
+  claim every request: Text {
+    listed.count(it => it == request)
+      == if is_listed(state, request, office, until) { 1 } else { 0 }
+  }
+
+  prove every row in rows {
+    if was_waiting(row.1, office, until) { period.may_have(row.1) }
+  } by {
+    standing.nothing_changes_after_the_last_change(
+      Standing.at_opening(row.1),
+      row.1.events,
+      until - 1,
+    )
+  }
+
+  prove listed.strictly_sorted((a, b) => a < b)
+  prove every request: Text { listed.count(it => it == request) <= 1 } by {
+    is_there_once_at_most(listed, request)
+  }
+
+  prove every request: Text {
+    if is_listed(state, request, office, until) { ids.has(request) }
+  } by {
+    if is_listed(state, request, office, until) {
+      prove any row in rows { row.0 == request and period.may_have(row.1) }
+    }
+  }
+
+  prove every request: Text {
+    listed.has(request) == is_listed(state, request, office, until)
+  }
+}
+
+proof fn is_there_once_at_most(ids: [Text], id: Text) {
+  require ids.strictly_sorted((a, b) => a < b)
+  claim ids.count(it => it == id) <= 1
+  decreases ids.size
+
+  last = ids.last() else return
+  earlier = ids[..ids.size - 1]
+  is_there_once_at_most(earlier, id)
+  prove earlier.count(it => it == last) == 0
+}
+
+fn Place.of(
+  state: State,
+  request: Text,
+  ticket: Ticket,
+  office: Str?,
+  until: Minute,
+  now: Minute,
+) -> Place? {
+  claim if ticket.opened_at.minute() < until {
+    (result is not none) == was_waiting(ticket, office, until)
+  }
+
+  claim if result is some(place) { place.request == request }
+
+  wait = try wait_under_way(ticket, until, now)
+  if office is some(wanted) and wait.last_office() != wanted { return none }
+  promise = Promise.of(state, ticket.customer, wait)
+  due = if promise is some(it) { it.due_at(state, wait) } else { none }
+  Place { due, from: wait.from, request }
 }
 
 // Returns the wait as it stood when the minute `until` began, or as it stands if that's to come.
 fn wait_under_way(ticket: Ticket, until: Minute, now: Minute) -> Wait? {
+  spec then = standing_in(ticket, until - 1)
+  claim (result is not none) == (then.status is :waiting(_))
+  claim if result is some(wait) {
+    wait.is_whole() and wait.legs.last()?.standing == then and then.status == :waiting(wait.from)
+  }
+
   var waits = timeline.waits(ticket.before(until), min(until, now))
   latest = try waits.pop()
   if latest.ending is :still_waiting { latest } else { none }
 }
 
 fn describe(state: State, request: Text, until: Minute, now: Minute) -> WaitingRow {
+  claim result.request == request and result.is_true_of(state, until)
+
   ticket = state.tickets.get(request) else panic("only stored requests are listed")
   wait = wait_under_way(ticket, until, now) else panic("only waiting requests are listed")
   WaitingRow {
