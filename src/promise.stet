@@ -57,6 +57,15 @@ pub spec fn Promise.is_due(self, state: State, wait: Wait, minute: Int) -> Bool 
     and @used_before(state, wait, minute) == @minutes
 }
 
+// No other minute is due, so a miss can't be in two periods.
+pub proof fn Promise.has_one_due_minute(self, state: State, wait: Wait) {
+  claim every due: Int {
+    every later: Int {
+      if @is_due(state, wait, due) and due < later { @used_before(state, wait, later) > @minutes }
+    }
+  }
+}
+
 spec fn Promise.used_by(self, state: State, wait: Wait, office: Text, end: Int) -> Int {
   range_list(wait.from, end)
     .count(minute => @uses(state, wait, minute) and holder(wait, minute) == office)
