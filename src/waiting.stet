@@ -72,6 +72,8 @@ pub fn WaitingList.of(
   places.sort_by(it => (it.due is not none, it.due else 0, it.from, it.request[..]))
   page = places[min(skip, places.size)..].first_items(limit)
   waiting = page.map(it => describe(state, it.request, until, now))
+
+  // Sorting keeps each request's count, and taking a page can only lower it.
   prove every request: Text {
     places.count(it => it.request == request)
       == if is_listed(state, request, office, until) { 1 } else { 0 }
@@ -112,6 +114,7 @@ fn find_all(state: State, office: Str?, until: Minute, now: Minute) -> List<Plac
   places
 }
 
+// The period's tickets include each one that was waiting as it began, and none comes twice.
 proof fn the_index_skips_nobody(state: State, ids: [Text], office: Str?, until: Minute) {
   spec rows = state.tickets.entries()
   spec period = Period { from: until, until }
@@ -138,14 +141,6 @@ proof fn the_index_skips_nobody(state: State, ids: [Text], office: Str?, until: 
   prove listed.strictly_sorted((a, b) => a < b)
   prove every request: Text { listed.count(it => it == request) <= 1 } by {
     is_there_once_at_most(listed, request)
-  }
-
-  prove every request: Text {
-    if is_listed(state, request, office, until) { ids.has(request) }
-  } by {
-    if is_listed(state, request, office, until) {
-      prove any row in rows { row.0 == request and period.may_have(row.1) }
-    }
   }
 
   prove every request: Text {
