@@ -51,6 +51,8 @@ None.
   that it answered had no target.
 - When offices tie for a miss, the one that comes first in the wait's `legs` takes it, even if it was
   closed for that leg, or handed the request on within the minute.
+- An event from a clock that's a little ahead already counts in the waiting list, unless it's from
+  `until` on. An empty `office` there keeps every office's rows.
 - Times are from 2000 on. An event can't be before its request's opening, or over five minutes ahead
   of the server's clock.
 - A shift stays within one day, so a night shift is written as two. Shifts may overlap. Changes of

@@ -3,7 +3,8 @@
 An HTTP service that measures support response times in each office's working hours and in the
 customer's own. Help desks post what happens to a request, and managers supply calendars. The service
 splits every wait by who held the request and whether they were open, and reports response totals,
-handoffs that landed in a closed office, and the opening hour that would help most.
+handoffs that landed in a closed office, and the opening hour that would help most. It also measures
+each wait against the managers' reply targets, and lists who is waiting and when each reply is due.
 
 ## Running it
     stet build
@@ -45,12 +46,16 @@ Callers send `Authorization: Bearer TOKEN`. A manager may also do all that a des
 |-|-|-|
 | `PUT /offices/:id`, `PUT /customers/:id` | managers | Sets a whole calendar |
 | `GET /offices`, `GET /offices/:id`, `GET /customers/:id` | desks | Lists the offices, or shows a calendar |
+| `PUT /targets` | managers | Replaces the whole list of reply targets |
+| `GET /targets` | desks | Shows that list, which starts empty |
 | `POST /requests` | desks | Opens a request with the customer's first message: `id`, `customer`, `office`, `at` |
 | `POST /requests/:id/events` | desks | Records an event: `kind`, `at`, and for a handoff `to` |
-| `GET /requests/:id` | desks | Shows its waits, each office's legs of them, the customer's time and the events |
+| `GET /requests/:id` | desks | Shows its waits with their legs and targets, the customer's time and the events |
+| `GET /waiting` | desks | Who is waiting, in the order that their replies are due |
 | `GET /reports/totals` | managers | Response totals by office |
 | `GET /reports/closed-handoffs` | managers | Handoffs to a closed office, oldest first, in pages by `skip` and `limit` |
 | `GET /reports/opening-hour` | managers | The extra weekly hour that would help most, overall and at each office |
+| `GET /reports/targets` | managers | The targets that each office met and missed |
 | `GET /healthz` | anyone | Says that the server is up |
 
 An event's `kind` is `customer_message`, `reply`, `acknowledgment` (an automatic one), `handoff`,
@@ -78,6 +83,46 @@ Only `utc_offset` and `hours` are required, and they apply until their first cha
 are on the calendar's own clock. Every figure comes from the calendars as they now stand, so editing
 `hours` corrects the past too. **To change hours from a date on, add to `hours_changes`.**
 
+### Targets
+```json
+{"targets":[{"from":"2026-11-01T00:00:00Z","clock":"office","first_reply":90,"next_reply":240}]}
+```
+There may be 100 entries, each with all four fields, and each `from` in a later minute than the last. A
+target is 1 to 100,000 minutes. A wait keeps the last entry whose `from` is no later than its starting
+minute. `first_reply` applies until one of the request's waits has been answered, and then `next_reply`.
+Every figure comes from the targets as they now stand, so **to change them from a date on, add an entry.**
+
+On the `office` clock, a wait *uses* each minute in which its holder is open. On the `customer` clock it
+uses the customer's working minutes, even while its holder is closed, which charges no office working
+time. A customer with no calendar stays on the `office` clock.
+
+Each wait has a `target`, which is null if no entry applies. With the entry above, the example's is:
+```json
+{"kind":"first_reply","clock":"office","minutes":90,"used_minutes":105,
+ "due_at":"2026-11-20T20:30:00Z","outcome":"missed","missed_by":"apia"}
+```
+- `due_at` is the start of the first used minute beyond the target, so a reply within that minute is on
+  time. Past its `until`, a wait is supposed to go on at its last office. It's null if there's no such
+  minute before 366 days after `until`.
+- `outcome` is `missed` once the wait has used more than its target, however it ends. Otherwise it's
+  `met` if answered, `closed` if closed unanswered, or `running`.
+- `missed_by` is null unless missed. Then it's the office that held most of the used minutes before
+  `due_at`. A tie goes to whichever held this wait first.
+
+### Who is waiting
+`GET /waiting` gives `{"total":…,"waiting":[…]}`. Each row has `request`, `customer`, the `office` that
+holds it, and the wait's `from`, `minutes` and `target`. Rows with no due time come first, and the rest
+follow by `due_at`. Ties go by `from`, and then by request id. `office` keeps one office's rows, `skip`
+and `limit` choose a page, and `total` counts the rows of all pages.
+
+With `until`, it lists the waits that the totals count in `still_waiting`, as they stood then, ignoring
+events from that minute on. A future `until` adds no minutes.
+
+Without `until`, closed requests cost it nothing: 90 waiting among 200,000 closed took under 5 ms. It
+does read those that were answered and never closed, and 50,000 of them took 45 ms. With 50,000 waiting,
+it took 0.1 s on a target of 90 minutes and 0.9 s on the longest. A page of 1,000 waits of 27 years took
+0.5 s on nine-to-five calendars, and 7 s with 8 shifts a day.
+
 ### Reports
 Each takes an optional `from` and `until`, and covers the minutes from the first up to the second. In
 a query, write an offset's `+` as `%2B`.
@@ -87,6 +132,9 @@ In the totals, an office's `held` is the minutes of the period in which it held 
 waits, including their time at other offices. Both are split into `working_minutes` and
 `closed_minutes` by the holder's calendar, and also give `customer_working_minutes`, which leaves out
 the `customer_unknown_minutes` of customers with no calendar. `still_waiting` is as the period ended.
+
+In the targets report, a met wait counts in its reply's minute, for the office that answered. A miss
+counts in its `due_at` minute, for `missed_by`, even if it's still waiting. Other waits aren't counted.
 
 The opening hour comes from replaying each wait that was answered in the period, with one office open
 for one more hour each week. Every office takes the working time that it really took, so an earlier
@@ -131,9 +179,10 @@ doesn't rule out that the call panics or runs out of time instead.
    answered waits as replies that found the customer waiting.
 5. **What was posted stays.** No route removes or rewrites a request or an event. An event is put after
    those that happened no later, and before the rest.
-6. **Access.** No route lets anyone but a manager change a calendar, each route under `GET /reports/`
-   needs a manager, and every route but `/healthz` needs a token. Signing in needs a token that the
-   library has found in `DESK_TOKENS` or `MANAGER_TOKENS`, and only the second gives a manager's role.
+6. **Access.** No route lets anyone but a manager change a calendar or the targets, each route under
+   `GET /reports/` needs a manager, and every route but `/healthz` needs a token. Signing in needs a token
+   that the library has found in `DESK_TOKENS` or `MANAGER_TOKENS`, and only the second gives a manager's
+   role.
 7. **No advice to open when already open.** Each hour in `best` and `by_office` has a minute that its
    office's latest hours don't cover, and those hours have a shift.
 8. **A mail loop stops, and the reply still fits.** A request takes exactly the events that "The API"
@@ -142,6 +191,19 @@ doesn't rule out that the call panics or runs out of time instead.
    the customer was waiting, going by the events before that one.
 9. **A full request can be closed.** However full it is, a closing that's no earlier than its other
    events leaves it closed. It never has over 1,100 events, and a 1,100th is a closing that comes last.
+10. **Missed means past its due minute.** In a request's view and in the waiting list, a wait is `missed`
+    exactly when it lasts past the minute of its `due_at`. That's also exactly when it has used more than
+    its target, and when it has a `missed_by`. Given a wait's clock and target, `used_minutes` and
+    `due_at` are what counting each minute from its start gives, through every handoff, and no office
+    held more of the used minutes before `due_at` than `missed_by`. By rule 3, no handoff or
+    acknowledgment moves that start.
+11. **A miss counts once.** For each request that the targets report reads, each wait that lasted past
+    its due minute adds one miss in all if that minute is in the period, and none otherwise. No wait has
+    two due minutes. Finding the requests, and which office and kind get the count, are only tested.
+12. **Everyone who waits is listed once.** The list's `total` is the number of stored requests whose
+    customer was waiting, at `office` if that's given. No page has a request twice, or one that wasn't
+    waiting, and a first page with room for `total` has them all. Each row has its request's customer,
+    the office that held it, and when its wait began. That pages fit together is only tested.
 
 No route removes an office, or gives a request to one that has no calendar. The second is proved of
 data that this server saved from its first start.
@@ -152,8 +214,9 @@ Given what each hour would save an office, the one that's picked saves the most 
 allows. And `by_office` is in order of minutes saved, with ties as in NOTES.md, and `best` is its first.
 
 ### Checked on every change to the data
-There are at most 1,000 offices. The proved rules about stored data are checked too: calendars are a
-manager's to change, offices and what was posted stay, and only a known office holds a request.
+There are at most 1,000 offices. The proved rules about stored data are checked too: calendars and
+targets are a manager's to change, offices and what was posted stay, and only a known office holds a
+request.
 
 ### Only tested
 - **The routes' own part:** reading and writing JSON, times and offsets, passing the right request,
@@ -166,6 +229,10 @@ manager's to change, offices and what was posted stay, and only a known office h
   that it lists every office that an hour would help. These and a request's view are compared with a
   minute-by-minute model, on random worlds of 16 days, and the replay on waits of 12 weeks too. A plain
   `stet test` tries only a few worlds, so run `stet test --thorough` after changing a report.
+- **The rest of the targets:** which entry, `kind` and `clock` a wait gets; ties for `missed_by`; the
+  other three outcomes; the report's `met`; and the waiting list's order and `minutes`, and that it
+  agrees with `still_waiting`. These are compared with the same model.
 - **The reports' cost:** their time on a backlog of long waits, and their memory for an early period.
+  So is the waiting list's, among closed requests.
 - **The running server:** that a stranger's replies don't depend on what's stored, desks that post at
-  once, retries, crashes and disk faults, and the largest calendars and history.
+  once, retries, crashes and disk faults, and the largest calendars, targets and history.

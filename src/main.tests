@@ -586,6 +586,7 @@ test "the waiting list is read by office and in pages" {
     expect page.int_at("total") == 3 and order_of(page) == ["1"]
     expect desk().get("/waiting?skip=9").body == `{"total":3,"waiting":[]}`
     expect desk().get("/waiting?office=auckland").body == `{"total":0,"waiting":[]}`
+    expect desk().get("/waiting?office=").int_at("total") == 3
     expect desk().get("/waiting?until=2000-01-01T00:00:00Z").int_at("total") == 0
     for office in ["suva", "a%2Fb", "a".repeat(9_000)] {
       expect refusal(desk().get("/waiting?office={office}")) == "400 unknown_office"
