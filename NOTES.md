@@ -1,7 +1,10 @@
 # Notes
 
 ## Open questions
-None.
+- Should an office that has no hour to add still get a row in the opening-hour report? With `days` or
+  `hours`, the ticket asks for a row for each office, but rule 7 forbids advising a retired office, or an
+  hour that's already covered. Rule 7 is kept. So a retired office gets no row, and nor does one whose
+  latest hours cover every allowed hour. Even a row of 0 minutes names an hour that isn't covered.
 
 ## Rules that must always hold
 1. Each minute of a request belongs to exactly one office or to the customer.
@@ -20,6 +23,9 @@ None.
     acknowledgment restarts its count.
 11. Each miss counts once, for one office, in one period.
 12. Every request whose customer is waiting is in the waiting list once, and no other is.
+13. No hour outside the days and hours that were asked for is suggested.
+14. An hour saves the same minutes, and shortens the same number of waits, whichever days and hours it's
+    chosen from.
 
 ## Other rules
 - Time is counted in whole minutes. An event takes effect from the start of the minute that it's in.
@@ -45,7 +51,9 @@ None.
 - The hour that helps most is the one extra weekly hour, at one office, that would have brought replies
   forward by the most minutes in all, had each office needed the same working time.
 - The suggested hour starts on the hour and isn't worked on holidays. Ties go to the earliest hour
-  from Monday, and then to the first office by id. If no hour would have helped, none is suggested.
+  from Monday, and then to the first office by id. If no allowed hour would have helped, `best` is null.
+- `days` and `hours` count as given even if they allow the whole week, so offices then get their rows of
+  0 minutes too.
 - A target's `from` takes effect from the start of the minute that it's in, as an event does.
 - Only a reply to a waiting customer makes later waits `next_reply`, and it does so even if the wait
   that it answered had no target.
