@@ -315,13 +315,17 @@ test "a manager is told the opening hour that would help most" {
 }
 
 // The example in README.md, which is advised to open Pago Pago on Thursday from 18:00 to 19:00.
+fn post_example() {
+  expect manager().put("/customers/sina", nine_to_five("-11:00")).status() == 201
+  expect open("1", "apia", "2026-11-19T16:00:00-11:00").status() == 201
+  expect post("1", "acknowledgment", "2026-11-20T16:00:05+13:00").status() == 201
+  expect hand_off("1", "pago-pago", "2026-11-20T17:30:00+13:00").status() == 201
+  expect post("1", "reply", "2026-11-20T09:45:00-11:00").status() == 201
+}
+
 fn with_example(scene: fn()) {
   with_offices(() => {
-    expect manager().put("/customers/sina", nine_to_five("-11:00")).status() == 201
-    expect open("1", "apia", "2026-11-19T16:00:00-11:00").status() == 201
-    expect post("1", "acknowledgment", "2026-11-20T16:00:05+13:00").status() == 201
-    expect hand_off("1", "pago-pago", "2026-11-20T17:30:00+13:00").status() == 201
-    expect post("1", "reply", "2026-11-20T09:45:00-11:00").status() == 201
+    post_example()
     scene()
   })
 }
@@ -390,6 +394,116 @@ test "a retired office isn't advised to open, and keeps its past totals" {
     change_pago_pagos_hours([("2026-12-01", "\{}")])
     expect manager().get("/reports/opening-hour").body == `{"best":null,"by_office":[]}`
     expect before.status() == 200 and manager().get(november).body == before.body
+  })
+}
+
+// Auckland would have a row too, so this has just the two offices that README.md sets up.
+fn with_two_offices(scene: fn()) {
+  with_server(() => {
+    expect manager().put("/offices/apia", nine_to_five("+13:00")).status() == 201
+    expect manager().put("/offices/pago-pago", nine_to_five("-11:00")).status() == 201
+    post_example()
+    scene()
+  })
+}
+
+// The opening-hour report's rows. It also checks that `best` is the first, unless that saves
+// nothing.
+fn advised(query: Str) -> List<Text> {
+  advice = manager().get("/reports/opening-hour?{query}")
+  rows = List.filled_by(advice.int_at("by_office.size"), index => {
+    row = "by_office.{index}"
+    hour = ["office", "weekday", "hours"].map(field => advice.text_at("{row}.{field}")).join(" ")
+    "{hour}: {advice.int_at("{row}.minutes_saved")} in {advice.int_at("{row}.waits_shortened")}"
+  })
+
+  helps = not rows.is_empty() and advice.int_at("by_office.0.minutes_saved") > 0
+  expect advice.json_at("best") == if helps { advice.json_at("by_office.0") } else { "null" }
+  rows
+}
+
+test "an office that no hour would help has a row once days or hours are given" {
+  with_two_offices(() => {
+    thursday = "pago-pago thursday 18:00-19:00: 900 in 1"
+    expect advised("") == [thursday]
+    expect advised("days=&hours=") == [thursday]
+    expect advised("hours=07:00-19:00") == [thursday, "apia monday 07:00-08:00: 0 in 0"]
+    expect advised("days=&hours=00:00-24:00") == [thursday, "apia monday 00:00-01:00: 0 in 0"]
+  })
+}
+
+test "the opening hour is chosen from the days or the hours that are given" {
+  with_two_offices(() => {
+    expect advised("hours=07:00-18:00")
+      == ["pago-pago friday 07:00-08:00: 120 in 1", "apia monday 07:00-08:00: 0 in 0"]
+    expect advised("days=friday")
+      == ["pago-pago friday 00:00-01:00: 540 in 1", "apia friday 00:00-01:00: 0 in 0"]
+  })
+}
+
+test "a manager can ask what one hour would save at each office" {
+  with_two_offices(() => {
+    expect advised("days=thursday&hours=17:00-18:00")
+      == ["pago-pago thursday 17:00-18:00: 30 in 1", "apia thursday 17:00-18:00: 0 in 0"]
+    expect advised("days=thursday&hours=23:00-24:00")
+      == ["pago-pago thursday 23:00-24:00: 600 in 1", "apia thursday 23:00-24:00: 0 in 0"]
+  })
+}
+
+test "if no allowed hour would help, each office has the earliest, and none is best" {
+  with_two_offices(() => {
+    expect advised("days=sunday,saturday,sunday")
+      == ["apia saturday 00:00-01:00: 0 in 0", "pago-pago saturday 00:00-01:00: 0 in 0"]
+    expect advised("hours=07:00-19:00&from=2026-12-01T00:00:00Z")
+      == ["apia monday 07:00-08:00: 0 in 0", "pago-pago monday 07:00-08:00: 0 in 0"]
+  })
+}
+
+test "a wait that began on a day that isn't allowed still counts for the hours that are" {
+  with_two_offices(() => {
+    expect open("2", "apia", "2026-11-21T10:00:00+13:00").status() == 201
+    expect post("2", "reply", "2026-11-23T09:30:00+13:00").status() == 201
+    thursday = "pago-pago thursday 18:00-19:00: 900 in 1"
+    monday = "apia monday 07:00-08:00: 120 in 1"
+    expect advised("") == ["apia saturday 10:00-11:00: 2820 in 1", thursday]
+    expect advised("days=monday,tuesday,wednesday,thursday,friday&hours=07:00-19:00")
+      == [thursday, monday]
+    expect advised("days=friday,monday&hours=07:00-09:00")
+      == [monday, "pago-pago friday 07:00-08:00: 120 in 1"]
+  })
+}
+
+test "days and hours that make no sense are refused, and the field is named" {
+  with_two_offices(() => {
+    for (field, values) in [
+      ("days", ["Monday", "mon", "monday,", "%20", "monday&days=friday"]),
+      ("hours", ["07:30-19:00", "19:00-07:00", "07:00-07:00", "07:00-25:00", "7-19"]),
+    ] {
+      for value in values {
+        refused = manager().get("/reports/opening-hour?{field}={value}")
+        expect refused.status() == 400 and refused.text_at("field") == field
+      }
+    }
+
+    expect desk().get("/reports/opening-hour?days=monday").status() == 403
+  })
+}
+
+test "a row never has an hour that's already worked, even if that leaves an office without one" {
+  with_two_offices(() => {
+    expect advised("days=monday&hours=09:00-18:00")
+      == ["apia monday 17:00-18:00: 0 in 0", "pago-pago monday 17:00-18:00: 0 in 0"]
+    expect advised("days=monday&hours=09:00-17:00").is_empty()
+
+    change_pago_pagos_hours([("2030-01-07", usual_week_and(["18:00-19:00"]))])
+    expect advised("days=thursday&hours=18:00-19:00") == ["apia thursday 18:00-19:00: 0 in 0"]
+  })
+}
+
+test "a retired office has no row, whichever days and hours are given" {
+  with_two_offices(() => {
+    change_pago_pagos_hours([("2026-12-01", "\{}")])
+    expect advised("hours=07:00-19:00") == ["apia monday 07:00-08:00: 0 in 0"]
   })
 }
 

@@ -7,6 +7,7 @@ import ./local_time { Shift, WeekHour, Weekday, hours_per_week }
 import ./period { Period }
 import ./replay { Blocks, Job }
 import ./split { with_office }
+import ./staffing { Staffing }
 import ./state { State }
 import ./timeline { Wait }
 
@@ -27,7 +28,8 @@ spec fn Suggestion.beats(self, other: Suggestion) -> Bool {
   @office < other.office
 }
 
-// `by_office` has each office's best hour, if any would help, with the most helpful first.
+// `by_office` has each office's best hour, with the most helpful first. An hour that saves nothing
+// is only listed if days or hours were given, and is never `best`.
 pub data Advice { best: Suggestion?, by_office: List<Suggestion> }
 Advice is Json { writes_null = true }
 
@@ -36,21 +38,45 @@ data Gain { minutes_saved: Int = 0, waits_shortened: Int = 0 }
 // By office, and then by hour of the week.
 type Gains = Map<Text, [Gain; hours_per_week]>
 
-// This goes by the waits that were answered in the period. For the others, nobody knows how much
-// work a reply would have taken.
-pub fn Advice.of(state: State, period: Period, now: Minute) -> Advice {
-  claim every other in result.by_office { result.best is some(best) and not other.beats(best) }
+const no_gains = [Gain {}; hours_per_week]
+
+pub fn Advice.of(
+  state: State,
+  period: Period,
+  now: Minute,
+  staffing: Staffing = Staffing {},
+) -> Advice {
+  claim every other in result.by_office {
+    if result.best is some(best) { not other.beats(best) } else { other.minutes_saved <= 0 }
+  }
+
   claim every i in 1..result.by_office.size {
     not result.by_office[i].beats(result.by_office[i - 1])
   }
 
+  claim if result.best is some(best) { best == result.by_office.first() and best.minutes_saved > 0 }
+
   // No manager is told to open at an hour that's already worked, or at an office that's retired.
-  claim result.best == result.by_office.first()
   claim every advised in result.by_office {
     state.offices.row(advised.office) is some(calendar)
       and calendar.could_add(advised.weekday, advised.hours)
   }
 
+  gains = measure_gains(state, period, now)
+  var by_office = state.offices.all().keys().filter_map(office => {
+    with_office(state, office, calendar => {
+      best_hour(office, calendar, gains.get(office) else no_gains, staffing)
+    })
+  })
+
+  by_office.sort_by(it => (-it.minutes_saved, Int(it.weekday), it.hours.opens, it.office[..]))
+  best = if by_office.first() is some(first) and first.minutes_saved > 0 { first } else { none }
+  Advice { best, by_office }
+}
+
+// This goes by the waits that were answered in the period. For the others, nobody knows how much
+// work a reply would have taken.
+fn measure_gains(state: State, period: Period, now: Minute) -> Gains {
   var gains = Gains()
   period.each_ticket(state, (_, ticket) => {
     for wait in timeline.waits(ticket, now) {
@@ -58,19 +84,14 @@ pub fn Advice.of(state: State, period: Period, now: Minute) -> Advice {
     }
   })
 
-  var by_office = gains.filter_map((office, hours) => {
-    with_office(state, office, calendar => best_hour(office, calendar, hours))
-  })
-
-  by_office.sort_by(it => (-it.minutes_saved, Int(it.weekday), it.hours.opens, it.office[..]))
-  Advice { best: by_office.first(), by_office }
+  gains
 }
 
 fn add_gains(edit gains: Gains, state: State, wait: Wait) {
   jobs = wait.legs.map(leg => Job.of(state, leg))
   var blocks = Blocks()
   for office, hours in hours_worth_trying(state, jobs) {
-    edit office_gains = gains.get_or_insert_by(office, () => [Gain {}; hours_per_week])
+    edit office_gains = gains.get_or_insert_by(office, () => no_gains)
     for hour in hours {
       saved = replay.minutes_saved(state, edit blocks, jobs, office, hour)
       office_gains[hour].minutes_saved += saved
@@ -95,16 +116,22 @@ fn hours_worth_trying(state: State, jobs: [Job]) -> Map<Text, Set<WeekHour>> {
   found
 }
 
-spec fn could_add_hour(calendar: Calendar, hour: WeekHour) -> Bool {
-  opens = hour % 24 * 60
-  calendar.could_add(Weekday.all[hour / 24], Shift { opens, closes: opens + 60 })
+spec fn could_add_hour(calendar: Calendar, staffing: Staffing, hour: WeekHour) -> Bool {
+  weekday = Weekday.all[hour / 24]
+  hours = Shift { opens: hour % 24 * 60, closes: hour % 24 * 60 + 60 }
+  staffing.allows(weekday, hours) and calendar.could_add(weekday, hours)
 }
 
-// This picks among the hours that the office could add. Of those that help equally, it picks the
-// first in the week.
-fn best_hour(office: Str, calendar: Calendar, gains: [Gain; hours_per_week]) -> Suggestion? {
+// This picks among the allowed hours that the office could add. Of those that help equally, it
+// picks the first in the week.
+fn best_hour(
+  office: Str,
+  calendar: Calendar,
+  gains: [Gain; hours_per_week],
+  staffing: Staffing,
+) -> Suggestion? {
   claim every hour in 0..hours_per_week {
-    if could_add_hour(calendar, hour) {
+    if could_add_hour(calendar, staffing, hour) {
       gains[hour].minutes_saved <= (result?.minutes_saved else 0)
     }
   }
@@ -114,22 +141,25 @@ fn best_hour(office: Str, calendar: Calendar, gains: [Gain; hours_per_week]) -> 
   }
 
   claim if result is some(best) {
-    best.minutes_saved > 0
+    (best.minutes_saved > 0 or staffing.is_given())
       and best.minutes_saved == gains[Int(best.weekday) * 24 + best.hours.opens / 60].minutes_saved
   }
 
   claim if result is some(best) {
     every earlier in 0..Int(best.weekday) * 24 + best.hours.opens / 60 {
-      if could_add_hour(calendar, earlier) { gains[earlier].minutes_saved < best.minutes_saved }
+      if could_add_hour(calendar, staffing, earlier) {
+        gains[earlier].minutes_saved < best.minutes_saved
+      }
     }
   }
 
   var best: Suggestion? = none
   for hour, Gain { minutes_saved, waits_shortened } in gains {
-    if minutes_saved <= (best?.minutes_saved else 0) { continue }
+    if minutes_saved <= 0 and not staffing.is_given() { continue }
+    if best is some(earlier) and minutes_saved <= earlier.minutes_saved { continue }
     weekday = Weekday.all[hour / 24]
     hours = Shift { opens: hour % 24 * 60, closes: (hour % 24 + 1) * 60 }
-    if calendar.can_extend(weekday, hours) {
+    if staffing.allows(weekday, hours) and calendar.can_extend(weekday, hours) {
       best = Suggestion { office, weekday, hours, minutes_saved, waits_shortened }
     }
   }

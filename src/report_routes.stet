@@ -6,6 +6,7 @@ import ./handoffs { ClosedHandoffs }
 import ./instants { Instant, current_minute, first_minute, last_minute }
 import ./opening_hour { Advice }
 import ./period { Period }
+import ./staffing { Staffing }
 import ./state { database }
 import ./target_report { TargetReport }
 import ./totals { Totals }
@@ -47,9 +48,14 @@ fn show_closed_handoffs(
   database.read(request, state => ClosedHandoffs.of(state, period, page.skip, page.limit))
 }
 
-fn show_opening_hour(_: Staff<Text>, request: Request, query: PeriodQuery) -> Advice {
+fn show_opening_hour(
+  _: Staff<Text>,
+  request: Request,
+  query: PeriodQuery,
+  staffing: Staffing,
+) -> Advice {
   (period, now) = (query.period(), current_minute())
-  database.read(request, state => Advice.of(state, period, now))
+  database.read(request, state => Advice.of(state, period, now, staffing))
 }
 
 fn show_targets(_: Staff<Text>, request: Request, query: PeriodQuery) -> TargetReport {

@@ -1,4 +1,5 @@
 // The days and hours that a manager could staff, from which the opening hour is chosen.
+import server/http
 import ./local_time { Shift, Weekday }
 
 // Written as monday,friday.
@@ -37,7 +38,9 @@ pub WholeHours is FromText {
 }
 
 // Both are on each office's own clock. One that's left out rules nothing out.
-pub data Staffing { days: Days? = none, hours: WholeHours? = none }
+pub data Staffing is http.Query { days: Days? = none, hours: WholeHours? = none }
+
+pub fn Staffing.is_given(self) -> Bool { @days is not none or @hours is not none }
 
 pub fn Staffing.allows(self, weekday: Weekday, shift: Shift) -> Bool {
   if @days is some(days) and not days.weekdays.has(weekday) { return false }
