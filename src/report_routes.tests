@@ -3,9 +3,11 @@ import random
 import tasks
 import time
 import ./handoffs { ClosedHandoff }
-import ./local_time { Weekday }
+import ./local_time { Shift, Weekday }
 import ./model { ModelHandoff, ModelWait, office_ids, origin }
+import ./opening_hour { Suggestion }
 import ./promise { ReplyKind }
+import ./staffing { Days, WholeHours }
 import ./targets { Target }
 import ./ticket { Event, Ticket }
 import ./state { State }
@@ -110,34 +112,65 @@ test "the closed handoffs agree with looking at each handoff" (seed: u64) {
   expect paged == expected
 }
 
-// The hour of the week, the minutes saved and the waits shortened.
-fn World.best_hour(self, office: Str) -> (Int, Int, Int)? {
+// Each hour that an office could add, by the hour of the week and then by office.
+fn World.hours_to_add(self) -> List<Suggestion> {
   answered = @waits().filter(wait => wait.ended_by is some(:reply) and @has(wait.until()))
-  var best: (Int, Int, Int)? = none
-  calendar = @state.offices.get(office) else panic("every office has a calendar")
-  for hour in model.hours_to_add(calendar).keys().sorted() {
-    saved = answered.map(wait => wait.until() - model.answered_with(@offices, wait, office, hour))
-    if saved.sum() > (best?.1 else 0) { best = (hour, saved.sum(), saved.count(it => it > 0)) }
+  var tried = List<Suggestion>()
+  for office in office_ids {
+    calendar = @state.offices.get(office) else panic("every office has a calendar")
+    for hour in model.hours_to_add(calendar) {
+      saved = answered.map(wait => wait.until() - model.answered_with(@offices, wait, office, hour))
+      tried.push(Suggestion {
+        office,
+        weekday: Weekday.all[hour / 24],
+        hours: Shift { opens: hour % 24 * 60, closes: hour % 24 * 60 + 60 },
+        minutes_saved: saved.sum(),
+        waits_shortened: saved.count(it => it > 0),
+      })
+    }
   }
 
-  best
+  tried.sorted_by(it => (Int(it.weekday), it.hours.opens, it.office[..]))
 }
 
-test "the opening hour agrees with trying every hour at every office" (seed: u64) {
-  set_time_limit(120s)
-  world = World.random(seed)
-  advice = Advice.of(world.state, world.period(), now)
-  for office in office_ids {
-    suggested = advice.by_office.first_where(it => it.office == office).map(it => {
-      (Int(it.weekday) * 24 + it.hours.opens / 60, it.minutes_saved, it.waits_shortened)
-    })
-
-    expect suggested == world.best_hour(office)
+// Each office's most helpful of these hours. The sort is stable, so ties keep their order.
+fn advice_among(hours: [Suggestion]) -> Advice {
+  var by_office = List<Suggestion>()
+  for hour in hours.sorted_by(it => -it.minutes_saved) {
+    if by_office.all(it => it.office != hour.office) { by_office.push(hour) }
   }
 
-  expect advice.best == advice.by_office.min_by(it => {
-    (-it.minutes_saved, Int(it.weekday) * 24 + it.hours.opens / 60, it.office[..])
-  })
+  Advice { best: by_office.first_where(it => it.minutes_saved > 0), by_office }
+}
+
+test "the opening hour agrees with trying every allowed hour at every office" (seed: u64) {
+  set_time_limit(120s)
+  world = World.random(seed)
+  tried = world.hours_to_add()
+  expect Advice.of(world.state, world.period(), now)
+    == advice_among(tried.filter(it => it.minutes_saved > 0))
+
+  var rng = random.new(seed)
+  for round in 0..20 {
+    days = List.filled_by(1 + rng.below(7), _ => Weekday.all[rng.below(7)])
+    first = rng.below(24)
+    last = first + 1 + rng.below(24 - first)
+    (has_days, has_hours) = (round % 3 != 0, round % 3 != 1)
+    staffing = Staffing {
+      days: if has_days { Days.read(days.map(day => day.name).join(",")) } else { none },
+      hours: if has_hours {
+        WholeHours.read("{first.zero_pad(2)}:00-{last.zero_pad(2)}:00")
+      } else {
+        none
+      },
+    }
+
+    expect Advice.of(world.state, world.period(), now, staffing)
+      == advice_among(tried.filter(it => {
+        (not has_days or days.has(it.weekday))
+          and (not has_hours or first <= it.hours.opens / 60 < last)
+      }))
+  }
 }
 
 test "the targets report agrees with looking at each wait, however its period is cut" (seed: u64) {
