@@ -11,6 +11,17 @@ fn is_id(text: Str) -> Bool {
 
 pub type Id = Text where is_id(it), "must be 1 to 100 letters, digits or -_.@+, with no dot first"
 
+pub proof fn is_there_once_at_most(ids: [Text], id: Text) {
+  require ids.strictly_sorted((a, b) => a < b)
+  claim ids.count(it => it == id) <= 1
+  decreases ids.size
+
+  last = ids.last() else return
+  earlier = ids[..ids.size - 1]
+  is_there_once_at_most(earlier, id)
+  prove earlier.count(it => it == last) == 0
+}
+
 test is_id {
   "pago-pago"       => true
   "sina@example.ws" => true

@@ -2,6 +2,7 @@
 import json { Json }
 import ./calendar { Calendar }
 import ./capacity { Capacity }
+import ./ids { is_there_once_at_most }
 import ./instants { Minute }
 import ./local_time { Shift, WeekHour, Weekday, hours_per_week }
 import ./period { Period }
@@ -35,6 +36,11 @@ Advice is Json { writes_null = true }
 
 data Gain { minutes_saved: Int = 0, waits_shortened: Int = 0 }
 
+spec fn Suggestion.has_figures_from(self, gains: [Gain; hours_per_week]) -> Bool {
+  gain = gains[Int(@weekday) * 24 + @hours.opens / 60]
+  @minutes_saved == gain.minutes_saved and @waits_shortened == gain.waits_shortened
+}
+
 // By office, and then by hour of the week.
 type Gains = Map<Text, [Gain; hours_per_week]>
 
@@ -62,16 +68,73 @@ pub fn Advice.of(
       and calendar.could_add(advised.weekday, advised.hours)
   }
 
+  // Nor at a time that they couldn't staff.
+  claim every advised in result.by_office { staffing.covers(advised.weekday, advised.hours) }
+
+  // Every figure is measured without knowing which days and hours were asked for.
+  claim every advised in result.by_office {
+    advised.has_figures_from(measure_gains(state, period, now).get(advised.office) else no_gains)
+  }
+
+  // An office has one row at most, and no allowed hour would have saved more there. With either
+  // setting, it has a row if it has any hour to add.
+  claim every office: Text { result.by_office.count(it => it.office == office) <= 1 }
+  claim every office: Text {
+    if state.offices.row(office) is some(calendar) {
+      spec hours = measure_gains(state, period, now).get(office) else no_gains
+      needs_no_row(calendar, hours, staffing) or any advised in result.by_office {
+        advised.office == office and advised.saves_most(calendar, hours, staffing)
+      }
+    }
+  }
+
   gains = measure_gains(state, period, now)
-  var by_office = state.offices.all().keys().filter_map(office => {
+  offices = state.offices.all().keys()
+  var by_office = offices.filter_map(office => {
     with_office(state, office, calendar => {
       best_hour(office, calendar, gains.get(office) else no_gains, staffing)
     })
   })
 
+  prove every office: Text { offices.count(it => it == office) <= 1 } by {
+    is_there_once_at_most(offices, office)
+  }
+
+  prove every office: Text {
+    by_office.count(it => it.office == office) <= offices.count(it => it == office)
+  }
+
+  prove every office: Text {
+    if state.offices.row(office) is not none { offices.has(office) }
+  }
+
+  prove every office in offices {
+    if state.offices.row(office) is some(calendar) {
+      spec hours = gains.get(office) else no_gains
+      needs_no_row(calendar, hours, staffing) or any advised in by_office {
+        advised.office == office and advised.saves_most(calendar, hours, staffing)
+      }
+    }
+  }
+
   by_office.sort_by(it => (-it.minutes_saved, Int(it.weekday), it.hours.opens, it.office[..]))
   best = if by_office.first() is some(first) and first.minutes_saved > 0 { first } else { none }
   Advice { best, by_office }
+}
+
+pub proof fn an_hour_saves_the_same_whatever_it_is_chosen_from(
+  state: State,
+  period: Period,
+  now: Minute,
+  one: Staffing,
+  other: Staffing,
+  a: Suggestion,
+  b: Suggestion,
+) {
+  require Advice.of(state, period, now, one).by_office.has(a)
+  require Advice.of(state, period, now, other).by_office.has(b)
+  require a.office == b.office and a.weekday == b.weekday and a.hours == b.hours
+  claim a.minutes_saved == b.minutes_saved and a.waits_shortened == b.waits_shortened
 }
 
 // This goes by the waits that were answered in the period. For the others, nobody knows how much
@@ -119,7 +182,31 @@ fn hours_worth_trying(state: State, jobs: [Job]) -> Map<Text, Set<WeekHour>> {
 spec fn could_add_hour(calendar: Calendar, staffing: Staffing, hour: WeekHour) -> Bool {
   weekday = Weekday.all[hour / 24]
   hours = Shift { opens: hour % 24 * 60, closes: hour % 24 * 60 + 60 }
-  staffing.allows(weekday, hours) and calendar.could_add(weekday, hours)
+  staffing.covers(weekday, hours) and calendar.could_add(weekday, hours)
+}
+
+// Without either setting, only an hour that helps is worth a row. With one, any hour is.
+spec fn needs_no_row(
+  calendar: Calendar,
+  gains: [Gain; hours_per_week],
+  staffing: Staffing,
+) -> Bool {
+  every hour in 0..hours_per_week {
+    if could_add_hour(calendar, staffing, hour) {
+      gains[hour].minutes_saved <= 0 and staffing.days is none and staffing.hours is none
+    }
+  }
+}
+
+spec fn Suggestion.saves_most(
+  self,
+  calendar: Calendar,
+  gains: [Gain; hours_per_week],
+  staffing: Staffing,
+) -> Bool {
+  every hour in 0..hours_per_week {
+    if could_add_hour(calendar, staffing, hour) { gains[hour].minutes_saved <= @minutes_saved }
+  }
 }
 
 // This picks among the allowed hours that the office could add. Of those that help equally, it
@@ -130,19 +217,21 @@ fn best_hour(
   gains: [Gain; hours_per_week],
   staffing: Staffing,
 ) -> Suggestion? {
-  claim every hour in 0..hours_per_week {
-    if could_add_hour(calendar, staffing, hour) {
-      gains[hour].minutes_saved <= (result?.minutes_saved else 0)
-    }
+  claim if result is some(best) {
+    best.saves_most(calendar, gains, staffing)
+  } else {
+    needs_no_row(calendar, gains, staffing)
   }
 
   claim if result is some(best) {
-    best.office == office and calendar.could_add(best.weekday, best.hours)
+    best.office == office
+      and calendar.could_add(best.weekday, best.hours)
+      and staffing.covers(best.weekday, best.hours)
   }
 
   claim if result is some(best) {
-    (best.minutes_saved > 0 or staffing.is_given())
-      and best.minutes_saved == gains[Int(best.weekday) * 24 + best.hours.opens / 60].minutes_saved
+    (best.minutes_saved > 0 or staffing.days is not none or staffing.hours is not none)
+      and best.has_figures_from(gains)
   }
 
   claim if result is some(best) {
@@ -155,6 +244,16 @@ fn best_hour(
 
   var best: Suggestion? = none
   for hour, Gain { minutes_saved, waits_shortened } in gains {
+    invariant every seen in 0..hour {
+      if could_add_hour(calendar, staffing, seen) {
+        if best is some(leader) {
+          gains[seen].minutes_saved <= leader.minutes_saved
+        } else {
+          gains[seen].minutes_saved <= 0 and not staffing.is_given()
+        }
+      }
+    }
+
     if minutes_saved <= 0 and not staffing.is_given() { continue }
     if best is some(earlier) and minutes_saved <= earlier.minutes_saved { continue }
     weekday = Weekday.all[hour / 24]

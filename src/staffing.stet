@@ -42,7 +42,17 @@ pub data Staffing is http.Query { days: Days? = none, hours: WholeHours? = none 
 
 pub fn Staffing.is_given(self) -> Bool { @days is not none or @hours is not none }
 
+// Whether nobody would have to work a minute that wasn't asked for.
+pub spec fn Staffing.covers(self, weekday: Weekday, shift: Shift) -> Bool {
+  every minute in shift.opens..shift.closes {
+    (if @days is some(days) { days.weekdays.has(weekday) })
+      and (if @hours is some(hours) { hours.range.opens <= minute < hours.range.closes })
+  }
+}
+
 pub fn Staffing.allows(self, weekday: Weekday, shift: Shift) -> Bool {
+  claim result == @covers(weekday, shift)
+
   if @days is some(days) and not days.weekdays.has(weekday) { return false }
   hours = @hours else return true
   hours.range.opens <= shift.opens and shift.closes <= hours.range.closes

@@ -1,5 +1,6 @@
 // The list of who is waiting, in the order to answer them.
 import json { Json }
+import ./ids { is_there_once_at_most }
 import ./instants { Instant, Minute }
 import ./period { Period, visit_ticket }
 import ./promise { Promise, TargetJson }
@@ -146,17 +147,6 @@ proof fn the_index_skips_nobody(state: State, ids: [Text], office: Str?, until: 
   prove every request: Text {
     listed.has(request) == is_listed(state, request, office, until)
   }
-}
-
-proof fn is_there_once_at_most(ids: [Text], id: Text) {
-  require ids.strictly_sorted((a, b) => a < b)
-  claim ids.count(it => it == id) <= 1
-  decreases ids.size
-
-  last = ids.last() else return
-  earlier = ids[..ids.size - 1]
-  is_there_once_at_most(earlier, id)
-  prove earlier.count(it => it == last) == 0
 }
 
 fn Place.of(
