@@ -1,6 +1,6 @@
 // Sends the built server the largest calendars, targets and history that it allows, kills it, and
 // asks the restarted server for each report. Then it adds a backlog of the longest waits, and
-// checks that no more is accepted.
+// checks that no more is accepted, and that the most offices can be compared.
 import exec
 import json
 import settings
@@ -9,6 +9,11 @@ import web
 
 const token = "the-manager-token"
 const office_ids: List<Text> = ["apia", "auckland", "pago-pago"]
+
+const weekdays: List<Text> = [
+  "monday", "tuesday", "wednesday", "thursday", "friday", "saturday", "sunday",
+]
+
 const day = 24h
 
 fn start() -> exec.Child {
@@ -38,8 +43,7 @@ fn list_of(count: Int, item: fn(Int) -> Text) -> Text {
 // after the request.
 fn largest_calendar() -> Text {
   shifts = list_of(8, i => "\"{(i * 3).zero_pad(2)}:00-{(i * 3).zero_pad(2)}:30\"")
-  days = ["monday", "tuesday", "wednesday", "thursday", "friday", "saturday", "sunday"]
-  week = "\{" + days.map(name => "\"{name}\":{shifts}").join(",") + "}"
+  week = "\{" + weekdays.map(name => "\"{name}\":{shifts}").join(",") + "}"
   offsets = list_of(200, i => {
     offset = if i % 2 == 0 { "-12:00" } else { "+12:00" }
     json.object().put("at", days_in(i * 5)).put("utc_offset", offset).finish()
@@ -157,6 +161,30 @@ fn go_past_the_limits(api: web.Client) {
   send(api, "PUT", "/offices/999", `{"utc_offset":"+01:00","hours":{}}`)
 }
 
+// The other 997 offices are retired at first. Then they work all but the week's last minute, which
+// makes the longest search for an hour to add.
+fn compare_every_office(api: web.Client) {
+  usual = json.parse(api.get("/reports/opening-hour").body).at("best").json()
+  path: Url = "/reports/opening-hour?days={weekdays.join(",")}&hours=00:00-24:00"
+  in_service = json.parse(api.get(path).body)
+  if in_service.at("by_office").items().count() != 3 { panic("a retired office has a row") }
+
+  all_day = list_of(8, i => "\"{(i * 3).zero_pad(2)}:00-{(i * 3 + 3).zero_pad(2)}:00\"")
+  days = weekdays.map(
+    name => "\"{name}\":{if name == "sunday" { all_day.replace("24:00", "23:59") } else { all_day }}"
+  )
+  calendar = "\{\"utc_offset\":\"+00:00\",\"hours\":\{{days.join(",")}}}"
+  for number in office_ids.size..1_000 { send(api, "PUT", "/offices/{number}", calendar) }
+
+  advice = json.parse(api.get(path).body)
+  if advice.at("best").json() != usual { panic("allowing every hour changed the best") }
+  if advice.at("by_office").items().count() != 1_000 { panic("an office has no row") }
+  last = advice.at("by_office").item(999)
+  if last.at("weekday").text() != "sunday" or last.at("hours").text() != "23:00-24:00" {
+    panic("an hour that's already worked was suggested")
+  }
+}
+
 fn main() {
   url = settings.url("URL") else panic("URL isn't set")
   api = web.Client { site: web.site(url), auth: web.bearer_from_secret(token, url) }
@@ -196,5 +224,6 @@ fn main() {
   answer_a_backlog(api)
   list_a_crowd(api)
   go_past_the_limits(api)
+  compare_every_office(api)
   if exec.stop(server, :term, 10s) is not :exited(0) { panic("the server didn't stop cleanly") }
 }
