@@ -54,7 +54,7 @@ Callers send `Authorization: Bearer TOKEN`. A manager may also do all that a des
 | `GET /waiting` | desks | Who is waiting, in the order that their replies are due |
 | `GET /reports/totals` | managers | Response totals by office |
 | `GET /reports/closed-handoffs` | managers | Handoffs to a closed office, oldest first, in pages by `skip` and `limit` |
-| `GET /reports/opening-hour` | managers | The extra weekly hour that would help most, overall and at each office |
+| `GET /reports/opening-hour` | managers | The extra weekly hour that would help most, overall and at each office, optionally among given `days` and `hours` |
 | `GET /reports/targets` | managers | The targets that each office met and missed |
 | `GET /healthz` | anyone | Says that the server is up |
 
@@ -146,6 +146,20 @@ come yet, or else its `hours`. Whatever the period, an hour isn't suggested if t
 minutes of it, and the office's next best takes its place. An office whose latest hours have no shift
 gets no suggestion.
 
+To choose among the hours that could be staffed, add `days`, `hours` or both:
+
+    /reports/opening-hour?days=monday,friday&hours=07:00-19:00
+
+`days` lists weekdays as a calendar spells them, in any order. `hours` is one range of whole hours, which
+ends after it starts, and by 24:00. An empty one counts as left out. Anything else gets 400, as does a
+setting that's sent twice. An hour is *allowed* if it's on one of the days and within the range, on the
+office's own clock. The same waits are replayed whichever hours are allowed.
+
+With neither setting, `by_office` only lists the offices that an hour would help. With either, each office
+has a row for its best allowed hour, even if that saves 0 minutes, so a range of one hour on one day
+shows what that hour would save at each. But **an office has no row if it's retired, or if its latest hours
+cover every allowed hour.** `best` is the first row, or null if that saves nothing.
+
 On 200,000 requests, the slowest report took under 2 s. One that takes 30 s gets 504, and long waits
 bring that nearer. A wait of 27 years costs a report about 2 ms on nine-to-five calendars, and 30 ms on
 the largest. The opening hour replays a wait for each office that held it, so one of 27 years with 1,098
@@ -204,14 +218,21 @@ doesn't rule out that the call panics or runs out of time instead.
     customer was waiting, at `office` if that's given. No page has a request twice, or one that wasn't
     waiting, and a first page with room for `total` has them all. Each row has its request's customer,
     the office that held it, and when its wait began. That pages fit together is only tested.
+13. **Only an allowed hour is suggested.** Every minute of each hour in `best` and `by_office` is on one
+    of the `days` and within the `hours`. Reading those from the query is only tested.
+14. **An hour's figures don't depend on the choice.** If two reports on the same data, period and time
+    suggest the same hour at the same office, they give it the same `minutes_saved` and `waits_shortened`,
+    whatever their `days` and `hours`.
 
 No route removes an office, or gives a request to one that has no calendar. The second is proved of
 data that this server saved from its first start.
 
 Of the opening hour, three more parts are proved. Given when an office gets a request and how much work it
 needs, the replay finishes where counting each minute would, or when it really did if that's sooner.
-Given what each hour would save an office, the one that's picked saves the most of those that rule 7
-allows. And `by_office` is in order of minutes saved, with ties as in NOTES.md, and `best` is its first.
+Given what each hour would save an office, its row saves the most of the hours that rules 7 and 13 allow.
+It never has two rows, and it has one if such an hour would help, or with either setting if there's any
+such hour. And `by_office` is in order of minutes saved, with ties as in NOTES.md, and `best` is its
+first, or null if no row saves anything.
 
 ### Checked on every change to the data
 There are at most 1,000 offices. The proved rules about stored data are checked too: calendars and
@@ -220,15 +241,15 @@ request.
 
 ### Only tested
 - **The routes' own part:** reading and writing JSON, times and offsets, passing the right request,
-  period and time to the proved code, and saving an event that's valid. So are the other limits in
-  NOTES.md, and the rest of a request's view: its `status`, its `events`, and which of the other two
-  endings an unanswered wait has.
+  period, days, hours and time to the proved code, and saving an event that's valid. So are the other
+  limits in NOTES.md, and the rest of a request's view: its `status`, its `events`, and which of the other
+  two endings an unanswered wait has.
 - **The rest of the reports:** the totals' `responses`, `response_time`, `longest_response_minutes`,
   `closed_unanswered`, `still_waiting` and customers' minutes; the closed handoffs' `total`, order,
-  pages and other fields; and the rest of the opening hour, such as which hours it tries, its sums, and
-  that it lists every office that an hour would help. These and a request's view are compared with a
-  minute-by-minute model, on random worlds of 16 days, and the replay on waits of 12 weeks too. A plain
-  `stet test` tries only a few worlds, so run `stet test --thorough` after changing a report.
+  pages and other fields; and the rest of the opening hour, such as which hours it replays, and its
+  sums. These and a request's view are compared with a minute-by-minute model, on random worlds of 16
+  days, and the replay on waits of 12 weeks too. A plain `stet test` tries only a few worlds, so run
+  `stet test --thorough` after changing a report.
 - **The rest of the targets:** which entry, `kind` and `clock` a wait gets; ties for `missed_by`; the
   other three outcomes; the report's `met`; and the waiting list's order and `minutes`, and that it
   agrees with `still_waiting`. These are compared with the same model.
