@@ -199,18 +199,18 @@ doesn't rule out that the call panics or runs out of time instead.
    role.
 7. **No advice to open when already open.** Each hour in `best` and `by_office` has a minute that its
    office's latest hours don't cover, and those hours have a shift.
-8. **A mail loop stops, and the reply still fits.** A request takes exactly the events that "The API"
-   says fit, of those that aren't before its opening, and one that it refuses changes nothing. With under
-   1,099 events, it refuses no such reply, nor anything that would have changed who held it or whether
-   the customer was waiting, going by the events before that one.
-9. **A full request can be closed.** However full it is, a closing that's no earlier than its other
-   events leaves it closed. It never has over 1,100 events, and a 1,100th is a closing that comes last.
+8. **A mail loop stops, and the reply still fits.** A request has room for exactly the events that "The
+   API" says fit, and one that it refuses changes nothing. Under 1,099 events, there's always room for a
+   reply. There's also room for any event that, at its place in the history, changes who holds the request
+   or whether the customer is waiting.
+9. **A full request can be closed.** A request that isn't closed always has room for a closing that's no
+   earlier than its other events. It never has over 1,100 events, and a 1,100th is a closing that comes last.
 10. **Missed means past its due minute.** In a request's view and in the waiting list, a wait is `missed`
-    exactly when it lasts past the minute of its `due_at`. That's also exactly when it has used more than
-    its target, and when it has a `missed_by`. Given a wait's clock and target, `used_minutes` and
-    `due_at` are what counting each minute from its start gives, through every handoff, and no office
-    held more of the used minutes before `due_at` than `missed_by`. By rule 3, no handoff or
-    acknowledgment moves that start.
+    exactly when it lasts past the minute of its `due_at`. Just those waits have used more than their
+    target, and have a `missed_by`. The function that works out a target counts from the wait's start,
+    through every handoff. Its `used_minutes` and `due_at` are what counting each minute gives, and no
+    office held more of the used minutes before `due_at` than its `missed_by`. That the view and the list
+    give it the right wait and customer, and show its answer, is only tested.
 11. **A miss counts once.** For each request that the targets report reads, each wait that lasted past
     its due minute adds one miss in all if that minute is in the period, and none otherwise. No wait has
     two due minutes. Finding the requests, and which office and kind get the count, are only tested.
@@ -222,17 +222,23 @@ doesn't rule out that the call panics or runs out of time instead.
     of the `days` and within the `hours`. Reading those from the query is only tested.
 14. **An hour's figures don't depend on the choice.** If two reports on the same data, period and time
     suggest the same hour at the same office, they give it the same `minutes_saved` and `waits_shortened`,
-    whatever their `days` and `hours`.
+    whatever their `days` and `hours`. That those figures are right is only tested.
 
-No route removes an office, or gives a request to one that has no calendar. The second is proved of
-data that this server saved from its first start.
+Rules 8 and 9 are only about a request's room. A post that fits can still be refused for another reason,
+such as a time before the opening, or a limit of the server's.
 
-Of the opening hour, three more parts are proved. Given when an office gets a request and how much work it
-needs, the replay finishes where counting each minute would, or when it really did if that's sooner.
-Given what each hour would save an office, its row saves the most of the hours that rules 7 and 13 allow.
-It never has two rows, and it has one if such an hour would help, or with either setting if there's any
-such hour. And `by_office` is in order of minutes saved, with ties as in NOTES.md, and `best` is its
-first, or null if no row saves anything.
+No route removes an office. Nor does any give a request to an office that has no calendar, provided that
+all of the data was saved by this server.
+
+Three more parts of the opening hour are proved:
+- **One office's turn in a replay.** Given when the office gets the request and how much work it needs, it
+  finishes where counting each minute would, or when it really did if that's sooner. Joining the turns of
+  a wait, and adding up the waits, are only tested.
+- **The choice of an office's hour.** Of the hours that rules 7 and 13 allow, its row has one that saves the
+  most, going by the replay's figures. It has a row if such an hour would help, and never has two. With
+  `days` or `hours`, it has a row if there's any such hour at all.
+- **The order.** `by_office` is in order of minutes saved, with ties as in NOTES.md. `best` is its first
+  row, or null if no row saves anything.
 
 ### Checked on every change to the data
 There are at most 1,000 offices. The proved rules about stored data are checked too: calendars and
