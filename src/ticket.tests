@@ -82,6 +82,16 @@ test "a late closing can't take the last place, which would leave the ticket wai
   expect ticket.record(at("10:00:00", :closing)) succeeds
 }
 
+test "a reply and a closing fit in the last two places, whichever is posted first" {
+  var ticket = with_messages(999)
+  for _ in 0..99 { ticket.record(at("10:00:00", :handoff("apia"))) }
+  both = [at("11:00:00", :reply), at("11:00:00", :closing)]
+  first = each(0, 1)
+  expect ticket.record(both[first]) succeeds
+  expect ticket.record(both[1 - first]) succeeds
+  expect ticket.events.last_items(2) == both
+}
+
 test "a ticket that an earlier version saved with 1,000 or 1,001 events follows the same rules" {
   messages = List.filled(999, at("10:00:00", :customer_message))
   closings = List.filled(each(0, 1), at("11:30:00", :closing))
