@@ -112,10 +112,31 @@ fn Story.wait_from(self, minute: Int, office: Str) -> ModelWait {
   ModelWait { customer: @customer, from: minute, turns: [(minute, office)] }
 }
 
+// A reply that finds its request closed, by a closing at that very instant, counts as if it had been
+// posted just before that closing. Other ties go by the order of posting.
+fn Story.as_counted(self) -> List<Post> {
+  var posts = List<Post>(), closed_by: Int? = none
+  for post in @events.sorted_by(it => (it.minute, it.second)) {
+    if post.action is :reply
+        and closed_by is some(index)
+        and posts[index] == Post { ..post, action: :closing } {
+      posts.insert(index, post)
+      closed_by = index + 1
+      continue
+    }
+
+    if post.action is :closing and closed_by is none { closed_by = posts.size }
+    if post.action is :customer_message | :reopening { closed_by = none }
+    posts.push(post)
+  }
+
+  posts
+}
+
 pub fn live(story: Story) -> Life {
   var life = Life {}, office = story.office, is_closed = false, last_change = story.opened
   var current: ModelWait? = story.wait_from(story.opened, office)
-  by_minute = story.events.sorted_by(post => post.second).group_by(post => post.minute)
+  by_minute = story.as_counted().group_by(post => post.minute)
   for minute in story.opened..world_minutes {
     for Post { action, .. } in by_minute.get(minute) else [] {
       if action is :handoff(to) and to != office {
@@ -264,22 +285,30 @@ fn random_length(edit rng: random.Rng) -> Int {
   max(1, random_minute(edit rng, [400, 400, 2_000, 100_000][rng.below(4)]))
 }
 
-// A story's events fall within half a day, four days or the whole world.
+pub fn random_action(edit rng: random.Rng) -> Action {
+  match rng.below(10) {
+    0 | 1 => :customer_message
+    2 | 3 => :reply
+    4 => :acknowledgment
+    5 => :closing
+    6 => :reopening
+    else => :handoff(office_ids[rng.below(3)])
+  }
+}
+
+// A story's events fall within half a day, four days or the whole world. One in four is at the same
+// instant as the one that was posted before it.
 pub fn random_story(edit rng: random.Rng) -> Story {
   length = [720, 4 * 1440, world_minutes - 1440][rng.below(3)]
   opened = random_minute(edit rng, world_minutes - length)
-  events = List.filled_by(rng.below(12), _ => {
-    action: Action = match rng.below(10) {
-      0 | 1 => :customer_message
-      2 | 3 => :reply
-      4 => :acknowledgment
-      5 => :closing
-      6 => :reopening
-      else => :handoff(office_ids[rng.below(3)])
-    }
-
+  var events = List.filled_by(rng.below(12), _ => {
+    action = random_action(edit rng)
     Post { minute: opened + random_minute(edit rng, length), second: rng.below(2) * 59, action }
   })
+
+  for index in 1..events.size {
+    if rng.below(4) == 0 { events[index] = Post { ..events[index - 1], action: events[index].action } }
+  }
 
   customer = if rng.below(4) == 0 { "tavita" } else { "sina" }
   Story { customer, office: office_ids[rng.below(3)], opened, events }

@@ -113,6 +113,25 @@ pub fn Ticket.record(edit self, event: Event) {
   proof an_insertion_keeps_every_match(old @events, @events, position, @events.size)
 }
 
+// Every figure is worked out from the ticket, so none can depend on which of the two came first.
+pub proof fn a_reply_and_a_closing_may_be_posted_in_either_order(ticket: Ticket, at: Instant) {
+  require ticket.opened_at.micros <= at.micros and ticket.events.size <= 1_098
+  require every event in ticket.events { event.at != at }
+
+  spec reply = Event { at, action: :reply }
+  spec closing = Event { at, action: :closing }
+  claim ticket.with_both(reply, closing) is not none
+  claim ticket.with_both(reply, closing) == ticket.with_both(closing, reply)
+}
+
+// The ticket once these have been posted in turn, or none if either is refused.
+spec fn Ticket.with_both(self, first: Event, second: Event) -> Ticket? {
+  var ticket = copy self
+  ticket.record(first) catch _ { return none }
+  ticket.record(second) catch _ { return none }
+  ticket
+}
+
 // How many of `wanted` are found in turn, from the first, in one pass through `events`.
 spec fn matches(wanted: [Event], events: [Event]) -> Int {
   claim 0 <= result <= wanted.size

@@ -1,6 +1,9 @@
+import random
 import ./instants { Instant }
+import ./model { Post, Story, origin, world_minutes }
 import ./samples { minute }
 import ./ticket { Event }
+import ./worlds
 
 // Opens a ticket in Apia at minute 0, and describes its waits at minute 100.
 fn waits_after(events: [(Int, Action)]) -> Text {
@@ -45,4 +48,26 @@ test "a reply in the same minute is a wait of no minutes" {
 
 test "an event from a clock that's a little ahead already counts" {
   expect waits_after([(102, :handoff("auckland"))]) == "0-102 still_waiting (apia 102, auckland 0)"
+}
+
+// Every event is at one of four instants, so most of them tie, and many are posted late.
+test "crowded events give the model's waits, whatever order they're posted in" (seed: u64) {
+  var rng = random.new(seed)
+  opened = world_minutes - 3
+  for _ in 0..50 {
+    events = List.filled_by(rng.below(12), _ => {
+      Post {
+        minute: opened + rng.below(2),
+        second: rng.below(2),
+        action: model.random_action(edit rng),
+      }
+    })
+
+    story = Story { customer: "sina", office: "apia", opened, events }
+    found = waits(worlds.ticket_of(story), worlds.now).map(wait => {
+      (wait.legs.map(leg => (leg.from - origin, leg.standing.office)), wait.legs.last()?.ended_by)
+    })
+
+    expect found == model.live(story).waits.map(wait => (wait.turns, wait.ended_by))
+  }
 }

@@ -20,6 +20,16 @@ pub data World {
 
 pub const now = origin + world_minutes
 
+pub fn ticket_of(story: Story) -> Ticket {
+  var ticket = Ticket(story.customer, story.office, Instant.start_of(origin + story.opened))
+  for post in story.events {
+    at = Instant { micros: ((origin + post.minute) * 60 + post.second) * 1_000_000 }
+    ticket.record(Event { at, action: post.action })
+  }
+
+  ticket
+}
+
 pub fn World.random(seed: u64) -> World {
   var rng = random.new(seed), world = World {}
   for id in office_ids {
@@ -35,13 +45,7 @@ pub fn World.random(seed: u64) -> World {
 
   for number in 0..4 {
     story = model.random_story(edit rng)
-    var ticket = Ticket(story.customer, story.office, Instant.start_of(origin + story.opened))
-    for post in story.events {
-      at = Instant { micros: ((origin + post.minute) * 60 + post.second) * 1_000_000 }
-      ticket.record(Event { at, action: post.action })
-    }
-
-    world.state.tickets.put("{number}", ticket)
+    world.state.tickets.put("{number}", ticket_of(story))
     world.lives.push(model.live(story))
     world.stories.push(story)
   }
