@@ -26,11 +26,15 @@
 13. No hour outside the days and hours that were asked for is suggested.
 14. An hour saves the same minutes, and shortens the same number of waits, whichever days and hours it's
     chosen from.
+15. A reply and a closing that are alone at their instant give the same figures, whichever was posted
+    first. If the request only has room for one of them, rule 9 decides which.
 
 ## Other rules
 - Time is counted in whole minutes. An event takes effect from the start of the minute that it's in.
 - Events are ordered by their times, to the microsecond, and those at the same instant by when they
-  were posted. So a desk that replies and closes at one instant has to post the reply first.
+  were posted, apart from a reply that goes ahead of a closing. A request lists its events in that order.
+  If its instant has several closings, the reply goes ahead of the first that no message or reopening
+  has followed, even if the request was closed already and it answers nothing.
 - A reply is credited to the office that holds the request, whichever desk posts it. Any desk may post
   to, and read, any request. The text of a message isn't taken or kept.
 - A second message from a waiting customer doesn't restart their wait. A reply when nobody is waiting,

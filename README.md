@@ -14,6 +14,9 @@ each wait against the managers' reply targets, and lists who is waiting and when
 Each setting is a comma-separated list of `name:token`. The server listens on `HOST` and `PORT`
 (127.0.0.1 and 8080), and keeps its data in the folder `DATA` (data/).
 
+It converts an earlier release's requests as it starts, and that release can't open the folder afterwards.
+To be able to go back, stop the server and copy the folder before you upgrade.
+
 ## An example
 Sina writes from Pago Pago on Thursday afternoon, which is Friday in Apia. Apia hands her request on
 after Pago Pago has closed, and Pago Pago answers on its Friday morning.
@@ -63,10 +66,15 @@ An event's `kind` is `customer_message`, `reply`, `acknowledgment` (an automatic
 an `Idempotency-Key` header to make a retry safe for a day. Times are RFC 3339, with any offset. An
 error has the form `{"error":"unknown_office","message":"…"}`.
 
+Events at the same instant count in the order that they were posted, with one exception for "reply and
+close". A reply that finds its request closed, by a closing at that very instant, counts as if it had been
+posted just before that closing. A reply that's any later answers nothing.
+
 A request may have 1,100 events. Once it has 999, as after a mail loop, it refuses an acknowledgment,
 and a customer's message if the events so far have the customer waiting at that message's place in the
 history. So if a message is refused ahead of a late reply, post it again after the reply. Every other
-event fits, late ones too, but the 1,100th has to be a closing that's no earlier than any of the others.
+event fits, late ones too, but a request with 1,100 has to end with a closing. So the 1,100th to be posted
+is a closing that's no earlier than any of the others, or a reply at the instant of a closing that's last.
 An event that doesn't fit gets 409 `too_many_events`, and changes nothing.
 
 ### Calendars
@@ -192,7 +200,9 @@ doesn't rule out that the call panics or runs out of time instead.
    request's view, a wait is only answered by a reply in the minute that it ends, and there are as many
    answered waits as replies that found the customer waiting.
 5. **What was posted stays.** No route removes or rewrites a request or an event. An event is put after
-   those that happened no later, and before the rest.
+   those that happened no later, and before the rest, except that a reply goes just ahead of the first
+   closing at its instant that no message or reopening at that instant follows. Converting an earlier
+   release's request keeps all of its events. That it puts them in this order is only tested.
 6. **Access.** No route lets anyone but a manager change a calendar or the targets, each route under
    `GET /reports/` needs a manager, and every route but `/healthz` needs a token. Signing in needs a token
    that the library has found in `DESK_TOKENS` or `MANAGER_TOKENS`, and only the second gives a manager's
@@ -204,7 +214,7 @@ doesn't rule out that the call panics or runs out of time instead.
    reply. There's also room for any event that, at its place in the history, changes who holds the request
    or whether the customer is waiting.
 9. **A full request can be closed.** A request that isn't closed always has room for a closing that's no
-   earlier than its other events. It never has over 1,100 events, and a 1,100th is a closing that comes last.
+   earlier than its other events. It never has over 1,100 events, and with that many its last is a closing.
 10. **Missed means past its due minute.** In a request's view and in the waiting list, a wait is `missed`
     exactly when it lasts past the minute of its `due_at`. Just those waits have used more than their
     target, and have a `missed_by`. The function that works out a target counts from the wait's start,
@@ -223,6 +233,9 @@ doesn't rule out that the call panics or runs out of time instead.
 14. **An hour's figures don't depend on the choice.** If two reports on the same data, period and time
     suggest the same hour at the same office, they give it the same `minutes_saved` and `waits_shortened`,
     whatever their `days` and `hours`. That those figures are right is only tested.
+15. **Reply and close may come in either order.** If they're alone at their instant, a request takes both,
+    and ends up exactly the same whichever was posted first. That's for a request with under 1,098 events,
+    or with 1,098 that are all earlier.
 
 Rules 8 and 9 are only about a request's room. A post that fits can still be refused for another reason,
 such as a time before the opening, or a limit of the server's.

@@ -112,8 +112,8 @@ fn Story.wait_from(self, minute: Int, office: Str) -> ModelWait {
   ModelWait { customer: @customer, from: minute, turns: [(minute, office)] }
 }
 
-// A reply that finds its request closed, by a closing at that very instant, counts as if it had been
-// posted just before that closing. Other ties go by the order of posting.
+// A reply that finds its request closed, by a closing at that very instant, counts as if it had
+// been posted just before that closing. Other ties go by the order of posting.
 fn Story.as_counted(self) -> List<Post> {
   var posts = List<Post>(), closed_by: Int? = none
   for post in @events.sorted_by(it => (it.minute, it.second)) {
@@ -307,7 +307,9 @@ pub fn random_story(edit rng: random.Rng) -> Story {
   })
 
   for index in 1..events.size {
-    if rng.below(4) == 0 { events[index] = Post { ..events[index - 1], action: events[index].action } }
+    if rng.below(4) == 0 {
+      events[index] = Post { ..events[index - 1], action: events[index].action }
+    }
   }
 
   customer = if rng.below(4) == 0 { "tavita" } else { "sina" }

@@ -70,7 +70,7 @@ test "only an office with a calendar holds a request" {
 test "what was posted is never removed or rewritten" {
   expect may_save("1", ticket_with("sina", "apia", [:reply, :acknowledgment, :closing]))
   expect not may_save("1", ticket_with("sina", "apia", [:reply]))
-  expect not may_save("1", ticket_with("sina", "apia", [:closing, :reply]))
+  expect not may_save("1", ticket_with("sina", "apia", [:closing, :reopening, :reply]))
   expect not may_save("1", ticket_with("tavita", "apia", [:reply, :closing]))
   expect not may_save("1", ticket_with("sina", "pago-pago", [:reply, :closing]))
   expect not is_allowed(manager_role, state => state.tickets.remove("1"))

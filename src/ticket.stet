@@ -34,7 +34,39 @@ pub type Ticket {
   claim @events.size <= 1_100
   claim if @events.size == 1_100 { @events.last()?.action is some(:closing) }
 
-pub Ticket is store.Row
+pub Ticket is store.Row {
+  version = 2
+
+  fn upgrade(take old: TicketV1) -> Ticket {
+    claim is_permutation(result.events, old.events)
+
+    var events = List<Event>()
+    for seen, event in old.events {
+      invariant is_permutation(events, old.events[..seen])
+      invariant if old.events[..seen].last()?.action is some(:closing) {
+        events.last()?.action is some(:closing)
+      }
+
+      events.insert(place_for(events, event), event)
+    }
+
+    Ticket {
+      customer: old.customer,
+      first_office: old.first_office,
+      opened_at: old.opened_at,
+      events,
+    }
+  }
+}
+
+// Version 1 kept all of an instant's events in the order that they were posted.
+type TicketV1 { customer: Text, first_office: Text, opened_at: Instant, events: List<Event> = [] }
+  claim every event in @events { @opened_at.micros <= event.at.micros }
+  claim every i in 1..@events.size { @events[i - 1].at.micros <= @events[i].at.micros }
+  claim @events.size <= 1_100
+  claim if @events.size == 1_100 { @events.last()?.action is some(:closing) }
+
+pub TicketV1 is store.Row
 
 pub fn Ticket.new(customer: Str, first_office: Str, opened_at: Instant) -> Ticket {
   Ticket { customer, first_office, opened_at }
@@ -50,16 +82,61 @@ pub fn Ticket.before(self, minute: Minute) -> Ticket {
   Ticket { ..self, events: @events[..count] }
 }
 
+// Whether `event` is a reply, and the event at `index` is a closing at the same instant that
+// nothing undid in that instant.
+spec fn overtakes(event: Event, events: [Event], index: Int) -> Bool {
+  event.action is :reply
+    and events.get(index) == Event { at: event.at, action: :closing }
+    and every later in index..events.size {
+      if events.get(later) is some(it) and it.at == event.at {
+        it.action is not :customer_message | :reopening
+      }
+    }
+}
+
+// An event goes after those that happened no later. But a desk's "reply and close" stamps both
+// alike, and either may arrive first, so a reply goes ahead of the closing that would shut it out.
+// That only depends on its own instant, so an event that's posted late can't make it wrong.
+fn place_for(events: [Event], event: Event) -> Size {
+  proved require every i in 1..events.size { events[i - 1].at.micros <= events[i].at.micros }
+  spec no_later = events.count(it => it.at.micros <= event.at.micros)
+  claim result == no_later or (result < no_later and overtakes(event, events, result))
+  claim every i in 0..result { not overtakes(event, events, i) }
+  claim result <= events.size
+  claim every i in 0..result { events[i].at.micros <= event.at.micros }
+  claim every i in result..events.size { event.at.micros <= events[i].at.micros }
+
+  end = events.partition_point(earlier => earlier.at.micros <= event.at.micros)
+  prove events[..end].count(it => it.at.micros <= event.at.micros) == end
+  prove events[end..].count(it => it.at.micros <= event.at.micros) == 0
+  if event.action is not :reply { return end }
+
+  var position = end
+  for index, earlier in reverse events[..end] {
+    if earlier.at != event.at or earlier.action is :customer_message | :reopening { break }
+    if earlier.action is :closing { position = index }
+  }
+
+  position
+}
+
 pub type Refusal = before_opening | too_many_events
 
 // `position` is where the event would go. The last place is kept for a closing that no event
-// follows.
+// follows, which a reply may push there by going ahead of it.
 fn Ticket.has_room_for(self, event: Event, position: Size) -> Bool {
   require position <= @events.size
 
   if @events.size < mail_loop_limit { return true }
   if @events.size >= max_events { return false }
-  if @events.size == max_events - 1 { return event.action is :closing and position == @events.size }
+  if @events.size == max_events - 1 {
+    if event.action is :reply {
+      return @events.last() == Event { at: event.at, action: :closing }
+    }
+
+    return event.action is :closing and position == @events.size
+  }
+
   match event.action {
     :acknowledgment => false
     :customer_message => not is_waiting_after(self, position)
@@ -73,7 +150,7 @@ spec fn Ticket.standing_at(self, at: Instant) -> Standing {
   Standing.at_opening(self).during(@events[..position], last_minute)
 }
 
-// Puts the event in its place in time, after any that happened at the same instant.
+// Puts the event in its place in time.
 pub fn Ticket.record(edit self, event: Event) {
   spec size = old @events.size
   spec met = (old self).standing_at(event.at)
@@ -81,9 +158,13 @@ pub fn Ticket.record(edit self, event: Event) {
     or (event.action is :customer_message and met.status is :waiting(_))
   spec is_final = event.action is :closing
     and (old @events.last()?.at else old @opened_at).micros <= event.at.micros
+  spec is_final_reply = event.action is :reply
+    and old @events.last() == Event { at: event.at, action: :closing }
   claim succeeds
     == (@opened_at.micros <= event.at.micros
-      and (size < 999 or (size < 1_099 and not could_be_a_loop) or (size == 1_099 and is_final)))
+      and (size < 999
+        or (size < 1_099 and not could_be_a_loop)
+        or (size == 1_099 and (is_final or is_final_reply))))
 
   // Until only the last place is left, no reply is turned away, nor anything else that would have
   // changed who holds the ticket or whether its customer is waiting.
@@ -97,7 +178,7 @@ pub fn Ticket.record(edit self, event: Event) {
   claim if fails { identical(self, old self) }
   claim if succeeds { is_permutation(@events, old @events + [event]) }
   claim if succeeds {
-    spec position = (old @events).count(it => it.at.micros <= event.at.micros)
+    spec position = place_for(old @events, event)
     @events == (old @events)[..position] + [event] + (old @events)[position..]
   }
 
@@ -105,9 +186,7 @@ pub fn Ticket.record(edit self, event: Event) {
   claim if succeeds { @continues(old self) }
 
   if event.at.micros < @opened_at.micros { fail Refusal.before_opening }
-  position = @events.partition_point(earlier => earlier.at.micros <= event.at.micros)
-  prove @events[..position].count(it => it.at.micros <= event.at.micros) == position
-  prove @events[position..].count(it => it.at.micros <= event.at.micros) == 0
+  position = place_for(@events, event)
   if not @has_room_for(event, position) { fail Refusal.too_many_events }
   @events.insert(position, event)
   proof an_insertion_keeps_every_match(old @events, @events, position, @events.size)
@@ -115,20 +194,44 @@ pub fn Ticket.record(edit self, event: Event) {
 
 // Every figure is worked out from the ticket, so none can depend on which of the two came first.
 pub proof fn a_reply_and_a_closing_may_be_posted_in_either_order(ticket: Ticket, at: Instant) {
-  require ticket.opened_at.micros <= at.micros and ticket.events.size <= 1_098
-  require every event in ticket.events { event.at != at }
+  require ticket.opened_at.micros <= at.micros and every event in ticket.events { event.at != at }
+
+  // There's room for both. The last place is only for a closing that comes last.
+  require ticket.events.size < 1_098
+    or (ticket.events.size == 1_098
+      and every event in ticket.events { event.at.micros < at.micros })
 
   spec reply = Event { at, action: :reply }
   spec closing = Event { at, action: :closing }
   claim ticket.with_both(reply, closing) is not none
   claim ticket.with_both(reply, closing) == ticket.with_both(closing, reply)
+
+  // Either way, they end up side by side, with the reply first.
+  spec place = ticket.events.count(it => it.at.micros <= at.micros)
+  spec (before, after) = (ticket.events[..place], ticket.events[place..])
+  prove place_for(ticket.events, reply) == place and place_for(ticket.events, closing) == place
+  prove every event in before { event.at.micros < at.micros }
+  prove every event in after { at.micros < event.at.micros }
+  replied = ticket.with_one(reply) else return
+  closed = ticket.with_one(closing) else return
+  prove replied.events == before + [reply] + after and closed.events == before + [closing] + after
+  prove place_for(replied.events, closing) == place + 1
+  prove overtakes(reply, closed.events, place) and place_for(closed.events, reply) == place
+  prove replied.events[..place + 1] == before + [reply] and replied.events[place + 1..] == after
+  prove closed.events[..place] == before and closed.events[place..] == [closing] + after
+  prove replied.with_one(closing) is some(both)
+    and both.events == before + [reply] + [closing] + after
+  prove closed.with_one(reply) is some(both) and both.events == before + [reply] + [closing] + after
 }
 
 // The ticket once these have been posted in turn, or none if either is refused.
 spec fn Ticket.with_both(self, first: Event, second: Event) -> Ticket? {
+  (try @with_one(first)).with_one(second)
+}
+
+spec fn Ticket.with_one(self, event: Event) -> Ticket? {
   var ticket = copy self
-  ticket.record(first) catch _ { return none }
-  ticket.record(second) catch _ { return none }
+  ticket.record(event) catch _ { return none }
   ticket
 }
 

@@ -1,3 +1,5 @@
+import random
+import ./model
 import ./samples { instant }
 
 fn opened() -> Ticket { Ticket("sina", "apia", instant("2027-02-22T09:00:00Z")) }
@@ -100,4 +102,14 @@ test "a ticket that an earlier version saved with 1,000 or 1,001 events follows 
   expect ticket.record(at("11:00:00", :acknowledgment)) fails Refusal.too_many_events
   expect ticket.record(at("11:00:00", :reply)) succeeds
   expect ticket.record(at("12:00:00", :closing)) succeeds
+}
+
+test "a ticket that version 1 saved is the same as if its events were posted today" (seed: u64) {
+  var rng = random.new(seed), today = opened()
+  posted =
+    List.filled_by(rng.below(20), _ => at("10:00:0{rng.below(3)}", model.random_action(edit rng)))
+  for event in posted { today.record(event) }
+  Ticket { customer, first_office, opened_at, .. } = today
+  events = posted.sorted_by(event => event.at.micros)
+  expect Ticket.upgrade(TicketV1 { customer, first_office, opened_at, events }) == today
 }
