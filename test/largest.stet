@@ -3,11 +3,10 @@
 // checks that no more is accepted, and that the most offices can be compared.
 import exec
 import json
-import settings
 import time
 import web
+import ./built_server { client, manager_token, send, start }
 
-const token = "the-manager-token"
 const office_ids: List<Text> = ["apia", "auckland", "pago-pago"]
 
 const weekdays: List<Text> = [
@@ -15,22 +14,6 @@ const weekdays: List<Text> = [
 ]
 
 const day = 24h
-
-fn start() -> exec.Child {
-  program = settings.program("PROGRAM") else panic("PROGRAM isn't set")
-  options = exec.Start {
-    output: :pipe,
-    env: [
-      exec.Variable { name: "DESK_TOKENS", value: "desk:the-help-desk-token" },
-      exec.Variable { name: "MANAGER_TOKENS", value: "manager:{token}" },
-    ],
-    overrides: exec.any_environment(),
-  }
-
-  :started(server) = exec.start(program, options) else panic("the server didn't start")
-  if Exec.stream(server, :output)?.next() is none { panic("the server didn't start") }
-  server
-}
 
 // Midnight in UTC, that many days after 2020-01-01.
 fn days_in(days: Int) -> Moment { Moment.from_seconds(1_577_836_800) + day * days }
@@ -67,10 +50,6 @@ fn largest_targets() -> Text {
   })
 
   "\{\"targets\":{entries}}"
-}
-
-fn send(api: web.Client, method: Str, path: Url, body: Str) {
-  _ = api.request(path, web.Request { method, body: :bytes("application/json", body) })
 }
 
 // A request that changes hands each day, at an hour when every office is closed.
@@ -186,8 +165,7 @@ fn compare_every_office(api: web.Client) {
 }
 
 fn main() {
-  url = settings.url("URL") else panic("URL isn't set")
-  api = web.Client { site: web.site(url), auth: web.bearer_from_secret(token, url) }
+  api = client(manager_token)
   var server = start()
   calendar = largest_calendar()
   for office in office_ids { send(api, "PUT", "/offices/{office}", calendar) }
