@@ -46,8 +46,9 @@
   gaining minutes, unless it's handed off. It's still closed then, and all of the minutes since its
   closing become the customer's, which changes `with_customer_minutes` for past periods.
 - A wrong event can't be taken back. A desk can only add events, such as a handoff back.
-- A desk isn't limited in how many requests it posts, or in how old they are, so that real history can
-  be imported. README.md has the sizes at which reports get slow.
+- A desk isn't limited in how much it posts, with retry keys or without, or in how old its requests are,
+  so that real history can be imported. Each key is safe to retry for its day. README.md has the sizes at
+  which reports get slow, and what happens when memory is full.
 - A customer's own hours are a calendar like an office's, which a manager supplies. A customer who has
   none can still write in, and their working minutes are reported as unknown.
 - A handoff to a closed office is listed even if the customer wasn't waiting. Its `opens_at` is null

@@ -38,9 +38,12 @@ fn main() {
   callers = Callers.from_settings()
   http_config = http.Config { max_body: 262_144, staff_role: manager_role }
 
+  // A desk isn't limited in how much it posts, and an import may have a key for each post.
+  store_options = saved_state.Options { max_idempotency_keys_per_caller: system.no_limit }
+
   // Check the settings first, since opening the data may upgrade it, and that can't be undone.
   http_config.validate(host)
-  with saved_state.Store = database.open() {
+  with saved_state.Store = database.open(store_options) {
     cores.each(config.core_count(port), _ => {
       http.serve(
         host,
