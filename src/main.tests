@@ -507,6 +507,37 @@ test "a retired office has no row, whichever days and hours are given" {
   })
 }
 
+// Hands the example's request to Apia and back, on Pago Pago's Friday morning.
+fn undo_a_handoff(out_at: Str, back_at: Str) {
+  expect hand_off("1", "apia", "2026-11-20T{out_at}-11:00").status() == 201
+  expect hand_off("1", "pago-pago", "2026-11-20T{back_at}-11:00").status() == 201
+}
+
+test "a handoff that's undone within its minute leaves the advice alone, and is still shown" {
+  with_two_offices(() => {
+    undo_a_handoff("09:44:00", each("09:44:00", "09:44:59"))
+    expect advised("") == ["pago-pago thursday 18:00-19:00: 900 in 1"]
+    expect desk().get("/requests/1").int_at("waits.0.legs.size") == 4
+    expect manager().get("/reports/closed-handoffs").int_at("total") == 2
+  })
+}
+
+test "an office that held a wait into the next minute takes its turn in the replay" {
+  with_two_offices(() => {
+    undo_a_handoff("09:43:59", "09:44:00")
+    expect advised("") == ["apia saturday 09:00-10:00: 1 in 1"]
+  })
+}
+
+test "the office that replies takes its turn, even within the minute that it got the wait" {
+  with_two_offices(() => {
+    expect open("2", "pago-pago", "2026-11-26T17:30:00-11:00").status() == 201
+    expect hand_off("2", "apia", "2026-11-27T09:45:00-11:00").status() == 201
+    expect post("2", "reply", "2026-11-27T09:45:30-11:00").status() == 201
+    expect advised("from=2026-11-24T00:00:00Z").is_empty()
+  })
+}
+
 // The JSON of one entry.
 fn target(
   from: Str = "2026-11-01T00:00:00Z",
