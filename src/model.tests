@@ -178,7 +178,8 @@ pub fn live(story: Story) -> Life {
   Life { ..life, is_closed }
 }
 
-// When the wait would have been answered if `office` had also opened at `hour`.
+// When the wait would have been answered if `office` had also opened at `hour`. An office that
+// handed it on within the minute that it got it takes no turn.
 pub fn answered_with(
   offices: Map<Text, List<Tick>>,
   wait: ModelWait,
@@ -187,7 +188,9 @@ pub fn answered_with(
 ) -> Int {
   var minute = wait.from
   for turn, (arrived, holder) in wait.turns {
-    left = wait.turns.get(turn + 1)?.0 else wait.until()
+    handed_on = wait.turns.get(turn + 1)?.0
+    if handed_on == arrived { continue }
+    left = handed_on else wait.until()
     (calendar, has_extra) = (offices[holder], holder == office)
     var work = calendar[arrived..left].count(it => it.is_open)
     while minute < left {

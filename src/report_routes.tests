@@ -4,7 +4,7 @@ import tasks
 import time
 import ./handoffs { ClosedHandoff }
 import ./local_time { Shift, Weekday }
-import ./model { ModelHandoff, ModelWait, office_ids, origin }
+import ./model { ModelHandoff, ModelWait, Post, Story, office_ids, origin }
 import ./opening_hour { Suggestion }
 import ./promise { ReplyKind }
 import ./staffing { Days, WholeHours }
@@ -170,6 +170,39 @@ test "the opening hour agrees with trying every allowed hour at every office" (s
         (not has_days or days.has(it.weekday))
           and (not has_hours or first <= it.hours.opens / 60 < last)
       }))
+  }
+}
+
+// Hands the request to any office and straight back, at the start, the end or the middle of one of
+// its waits or turns. A story's own events are at second 0 or 59, so none comes between the two.
+fn Story.with_round_trip(self, edit rng: random.Rng) -> Story {
+  minutes = [@opened] + @events.map(post => post.minute)
+  minute = max(@opened, minutes[rng.below(minutes.size)] - rng.below(2) * rng.below(600))
+  (out, back) = [(0, 0), (0, 58), (59, 59)][rng.below(3)]
+  latest = @events
+    .sorted_by(post => (post.minute, post.second))
+    .last_where(post => post.action is :handoff(_) and (post.minute, post.second) <= (minute, out))
+  holder = if latest?.action is some(:handoff(to)) { to } else { @office }
+  trip = [
+    Post { minute, second: out, action: :handoff(office_ids[rng.below(3)]) },
+    Post { minute, second: back, action: :handoff(holder) },
+  ]
+
+  Story { ..self, events: @events + trip }
+}
+
+test "a handoff that's handed straight back within its minute changes no advice" (seed: u64) {
+  world = World.random(seed)
+  var rng = random.new(seed), state = copy world.state
+  for staffing in [Staffing {}, Staffing { days: Days.read(Weekday.all[rng.below(7)].name) }] {
+    expected = Advice.of(world.state, world.period(), now, staffing)
+    for _ in 0..3 {
+      for number, story in world.stories {
+        state.tickets.put("{number}", worlds.ticket_of(story.with_round_trip(edit rng)))
+      }
+
+      expect Advice.of(state, world.period(), now, staffing) == expected
+    }
   }
 }
 
