@@ -28,6 +28,7 @@
     chosen from.
 15. A reply and a closing that are alone at their instant give the same figures, whichever was posted
     first. If the request only has room for one of them, rule 9 decides which.
+16. A handoff that's handed straight back within its minute changes no advice.
 
 ## Other rules
 - Time is counted in whole minutes. An event takes effect from the start of the minute that it's in.

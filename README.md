@@ -149,6 +149,11 @@ for one more hour each week. Every office takes the working time that it really 
 handoff only counts if the reply would have come sooner too. Each hour is measured alone, against the
 hours that were worked at the time, so **the savings of two hours can't be added up.**
 
+An office that hands a wait on within the minute that it got it takes no turn in the replay, so a wrong
+handoff that's undone in that minute changes no advice. **One that's undone in a later minute does count,**
+even a second later. The replay then waits for that office to open, which can wipe out the wait's savings.
+The office that replies always takes its turn. A request's legs and the other reports show every handoff.
+
 An office's *latest hours* are those of the last entry in its `hours_changes`, even if that date hasn't
 come yet, or else its `hours`. Whatever the period, an hour isn't suggested if they cover all sixty
 minutes of it, and the office's next best takes its place. An office whose latest hours have no shift
@@ -269,6 +274,7 @@ request.
   sums. These and a request's view are compared with a minute-by-minute model, on random worlds of 16
   days, and the replay on waits of 12 weeks too. A plain `stet test` tries only a few worlds, so run
   `stet test --thorough` after changing a report.
+- **Rule 16,** by adding a handoff and its return to the requests of those worlds.
 - **The rest of the targets:** which entry, `kind` and `clock` a wait gets; ties for `missed_by`; the
   other three outcomes; the report's `met`; and the waiting list's order and `minutes`, and that it
   agrees with `still_waiting`. These are compared with the same model.

@@ -151,7 +151,7 @@ fn measure_gains(state: State, period: Period, now: Minute) -> Gains {
 }
 
 fn add_gains(edit gains: Gains, state: State, wait: Wait) {
-  jobs = wait.legs.map(leg => Job.of(state, leg))
+  jobs = replay.jobs_in(state, wait)
   var blocks = Blocks()
   for office, hours in hours_worth_trying(state, jobs) {
     edit office_gains = gains.get_or_insert_by(office, () => no_gains)

@@ -58,7 +58,7 @@ test "a holiday takes the extra hour out of just its own week" {
   ticket = history("apia", "2027-02-05T17:00:00+13:00", [("2027-02-15T10:30:00+13:00", :reply)])
   var state = state_with([ticket])
   state.offices.put("apia", read_calendar(nine_to_five("+13:00", `"holidays":["2027-02-12"],`)))
-  jobs = timeline.waits(ticket, last_minute)[0].legs.map(leg => Job.of(state, leg))
+  jobs = replay.jobs_in(state, timeline.waits(ticket, last_minute)[0])
   friday_at_five = 4 * 24 + 17
   var blocks = Blocks()
   expect replay.minutes_saved(state, edit blocks, jobs, "apia", friday_at_five) == 60

@@ -9,12 +9,24 @@ import ./instants { Minute }
 import ./local_time { WeekHour, minutes_per_day }
 import ./split { split_by_office, with_office }
 import ./state { State }
-import ./timeline { Stretch }
+import ./timeline { Stretch, Wait }
 
 // A leg of a wait, with the working minutes that its office took.
 pub data Job { office: Str, from: Minute, until: Minute, work: Int }
 
-pub fn Job.of(state: State, leg: Stretch) -> Job {
+// An office that hands the wait on within the minute that it got it takes no turn, or a wrong
+// handoff that was undone at once would hold the replay up until that office opened.
+pub fn jobs_in(state: State, wait: Wait) -> List<Job> {
+  var jobs = List<Job>()
+  for leg in wait.legs {
+    if leg.from == leg.until and leg.ended_by is some(:handoff(_)) { continue }
+    jobs.push(Job.of(state, leg))
+  }
+
+  jobs
+}
+
+fn Job.of(state: State, leg: Stretch) -> Job {
   work = split_by_office(state, leg.standing.office, leg.from, leg.until).working_minutes
   Job { office: leg.standing.office, from: leg.from, until: leg.until, work }
 }

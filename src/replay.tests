@@ -23,7 +23,8 @@ test "a wait of several blocks is replayed as the model does it, a minute at a t
     ticket.record(Event { at, action: :handoff(office_ids[rng.below(3)]) })
   }
 
-  legs = timeline.waits(ticket, now: opened + length)[0].legs
+  whole = timeline.waits(ticket, now: opened + length)[0]
+  legs = whole.legs
   wait = ModelWait {
     customer: "sina",
     from: 0,
@@ -31,7 +32,7 @@ test "a wait of several blocks is replayed as the model does it, a minute at a t
     holders: legs.flat_map(leg => List.filled(leg.until - leg.from, leg.standing.office)),
   }
 
-  jobs = legs.map(leg => Job.of(state, leg))
+  jobs = jobs_in(state, whole)
   var blocks = Blocks()
   for _ in 0..12 {
     (office, hour) = (office_ids[rng.below(3)], rng.below(168))
