@@ -902,6 +902,87 @@ test "a reply that finds its request open again answers the new wait" {
   })
 }
 
+fn tag_of(path: Str) -> Text { manager().get(path).header("etag") }
+
+fn put_if(tags: Str, path: Str, body: Str) -> Reply {
+  manager().with_header("if-match", tags).put(path, body)
+}
+
+test "a manager who sends the tag that they read doesn't undo another's holiday" {
+  with_target(() => {
+    read_by_both = tag_of("/offices/apia")
+    with_holiday = nine_to_five("+13:00", `"holidays":["2026-11-20"],`)
+    expect put_if(read_by_both, "/offices/apia", with_holiday).status() == 200
+
+    new_hours = nine_to_five("+13:00", `"hours_changes":[{"from":"2027-06-01","hours":{}}],`)
+    expect refusal(put_if(read_by_both, "/offices/apia", new_hours)) == "412 precondition_failed"
+    expect desk().get("/offices/apia").json_at("holidays") == `["2026-11-20"]`
+    expect target_of("1") == "first_reply office 90 45 2026-11-20T21:30:00Z met null"
+    expect desk().with_header("if-match", read_by_both).put("/offices/apia", new_hours).status()
+      == 403
+
+    latest = tag_of("/offices/apia")
+    kill()
+    start([])
+    change_pago_pagos_hours([("2026-12-01", "\{}")])
+    expect put_if(latest, "/offices/apia", new_hours).status() == 200
+    expect put_if("*", "/offices/apia", new_hours).status() == 200
+    expect manager().put("/offices/apia", new_hours).status() == 200
+  })
+}
+
+test "a stale tag is refused for a customer's calendar and for the targets too" {
+  (path, body) = each(
+    ("/customers/sina", nine_to_five("-10:00")),
+    ("/targets", target_list([target(first_reply: 30)])),
+  )
+
+  with_target(() => {
+    (stale, original) = (tag_of(path), manager().get(path).body)
+    expect put_if(stale, path, body).status() == 200
+    expect put_if(stale, path, original).status() == 412
+    expect manager().get(path).body != original
+  })
+}
+
+test "nothing matches a calendar that isn't there, but the empty list of targets is there" {
+  with_two_offices(() => {
+    for path in ["/offices/auckland", "/customers/tavita"] {
+      for tags in ["*", tag_of("/offices/apia")] {
+        expect put_if(tags, path, nine_to_five("+13:00")).status() == 412
+        expect manager().get(path).status() == 404
+      }
+    }
+
+    expect put_if("*", "/targets", target_list([target()])).status() == 200
+  })
+}
+
+test "If-Match takes a list of tags, and compares them strongly" {
+  with_two_offices(() => {
+    (path, body) = ("/offices/apia", nine_to_five("+13:00"))
+    tag = tag_of(path)
+    many = List.filled_by(300, number => "\"{number.zero_pad(64)}\"").join(", ")
+    for tags in ["\"a,b\", {tag}", "{tag},W/\"a\"", ", {tag} ,\t,", "{many}, {tag}"] {
+      expect put_if(tags, path, body).status() == 200
+    }
+
+    for tags in ["W/{tag}", tag.replace("\"", ""), `"a", "b"`, `"*"`, `"a,*,b"`, many, ""] {
+      expect put_if(tags, path, body).status() == 412
+    }
+  })
+}
+
+test "a PUT without If-Match goes through, whatever other conditions it has" {
+  (name, value) =
+    each(("if-none-match", "*"), ("if-unmodified-since", "Sat, 01 Jan 2000 00:00:00 GMT"))
+  with_two_offices(() => {
+    careful = manager().with_header(name, value)
+    expect careful.put("/offices/apia", nine_to_five("+13:00")).status() == 200
+    expect careful.put("/offices/auckland", nine_to_five("+13:00")).status() == 201
+  })
+}
+
 // On Monday evening, Sina's out-of-office notice and Apia's acknowledgment answer each other until
 // her request has 999 events.
 fn with_mail_loop(scene: fn()) {
