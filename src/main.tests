@@ -1,5 +1,6 @@
 // These run the real server on a simulated network, disk and clock.
 import json
+import random
 import tasks
 import server/access_test { Customer }
 import server/request_search
@@ -980,6 +981,78 @@ test "a PUT without If-Match goes through, whatever other conditions it has" {
     careful = manager().with_header(name, value)
     expect careful.put("/offices/apia", nine_to_five("+13:00")).status() == 200
     expect careful.put("/offices/auckland", nine_to_five("+13:00")).status() == 201
+  })
+}
+
+const editable_paths: List<Text> = [
+  "/offices/apia", "/offices/pago-pago", "/customers/sina", "/targets",
+]
+
+// Each differs from the first in one field, and two only differ in the order of their holidays.
+fn versions_of(path: Str) -> List<Text> {
+  if path == "/targets" {
+    entries = [
+      target(),
+      target("2026-11-01T00:00:01Z"),
+      target(clock: "customer"),
+      target(first_reply: 91),
+      target(next_reply: 241),
+    ]
+    return entries.map(entry => target_list([entry])) + [target_list([])]
+  }
+
+  [
+    nine_to_five("+13:00"),
+    nine_to_five("+14:00"),
+    nine_to_five("+13:00").replace("17:00", "17:01"),
+    nine_to_five("+13:00", samples.auckland_winter),
+    nine_to_five("+13:00", `"hours_changes":[{"from":"2027-06-01","hours":{}}],`),
+    nine_to_five("+13:00", `"holidays":["2026-11-20","2026-12-25"],`),
+    nine_to_five("+13:00", `"holidays":["2026-12-25","2026-11-20"],`),
+  ]
+}
+
+test "a PUT with a tag goes through exactly when what was read with it still stands" (seed: u64) {
+  with_two_offices(() => {
+    var rng = random.new(seed)
+    var reads = editable_paths.map(path => (copy path, manager().get(path)))
+    for _ in 0..30 {
+      if rng.below(15) == 0 {
+        kill()
+        start([])
+      }
+
+      (path, read) = copy reads[rng.below(reads.size)]
+      versions = versions_of(path)
+      body = versions[rng.below(versions.size)]
+      before = manager().get(path)
+      is_careful = rng.below(4) > 0
+      put = if is_careful {
+        put_if(read.header("etag"), path, body)
+      } else {
+        manager().put(path, body)
+      }
+
+      after = manager().get(path)
+      if is_careful and before.body != read.body {
+        expect put.status() == 412 and after.body == before.body
+      } else {
+        expect put.status() == 200 and after.body == put.body
+      }
+
+      expect (after.header("etag") == read.header("etag")) == (after.body == read.body)
+      reads.push((path, after))
+    }
+  })
+}
+
+test "of managers who edit what they all read at once, just one succeeds, and that edit stays" {
+  path = editable_paths[each(0, 2, 3)]
+  with_two_offices(() => {
+    (tag, versions) = (tag_of(path), versions_of(path))
+    replies = simulate(only: [], () => tasks.map_index(3, i => put_if(tag, path, versions[i + 1])))
+    expect replies.map(reply => reply.status()).sorted() == [200, 412, 412]
+    expect manager().get(path).body == replies.first_where(reply => reply.status() == 200)?.body
   })
 }
 
