@@ -29,6 +29,7 @@
 15. A reply and a closing that are alone at their instant give the same figures, whichever was posted
     first. If the request only has room for one of them, rule 9 decides which.
 16. A handoff that's handed straight back within its minute changes no advice.
+17. A manager who sends the tag that they read never overwrites a change that they haven't seen.
 
 ## Other rules
 - Time is counted in whole minutes. An event takes effect from the start of the minute that it's in.
@@ -72,6 +73,9 @@
 - A shift stays within one day, so a night shift is written as two. Shifts may overlap. Changes of
   offset and of hours have to be listed in order. An hour that the clock repeats is worked twice.
   A holiday can't be listed twice.
+- A tag goes by what's read alone. So a `PUT` that changes nothing leaves it good, and so does a change
+  that has since been undone exactly. A `PUT` with a body that makes no sense gets 400 whatever its tag, and
+  other conditions, such as `If-None-Match`, are ignored.
 - An id is 1 to 100 ASCII letters, digits or `-_.@+`, and doesn't start with a dot. Case matters.
 - Offices, customers' calendars and requests are never removed. To retire an office, end its hours.
 - There may be 1,000 offices. A calendar may have 8 shifts a day, 200 changes of offset, 100 changes of

@@ -117,6 +117,14 @@ Each wait has a `target`, which is null if no entry applies. With the entry abov
 - `missed_by` is null unless missed. Then it's the office that held most of the used minutes before
   `due_at`. A tie goes to whichever held this wait first.
 
+### Editing without undoing another manager's change
+Reading an office's calendar, a customer's calendar or the targets gives an `ETag` header. It changes
+whenever what's read does, and lasts through a restart. Send it back in the `PUT`'s `If-Match`. If it no
+longer matches, the `PUT` gets 412 `precondition_failed` and changes nothing, so read again and redo the edit.
+
+`If-Match` may list several tags, of which one has to match, and a weak one (`W/"…"`) never does. `*` matches
+whatever is there, so it can't create a calendar. **A `PUT` without `If-Match` replaces whatever is there.**
+
 ### Who is waiting
 `GET /waiting` gives `{"total":…,"waiting":[…]}`. Each row has `request`, `customer`, the `office` that
 holds it, and the wait's `from`, `minutes` and `target`. Rows with no due time come first, and the rest
@@ -275,6 +283,7 @@ request.
   days, and the replay on waits of 12 weeks too. A plain `stet test` tries only a few worlds, so run
   `stet test --thorough` after changing a report.
 - **Rule 16,** by adding a handoff and its return to the requests of those worlds.
+- **Rule 17,** on random series of reads, edits and restarts, and with managers who edit at once.
 - **The rest of the targets:** which entry, `kind` and `clock` a wait gets; ties for `missed_by`; the
   other three outcomes; the report's `met`; and the waiting list's order and `minutes`, and that it
   agrees with `still_waiting`. These are compared with the same model.

@@ -7,6 +7,7 @@ import server/verbs { Verbs }
 import ./calendar { Calendar }
 import ./ids { Id }
 import ./state { database }
+import ./tags { refuse_stale, tagged }
 
 pub fn add_routes(edit router: http.Router<Text>) {
   router.read("GET /offices", list_offices)
@@ -26,23 +27,29 @@ fn list_offices(_: SignedIn<Text>, request: Request) -> Offices {
   Offices { offices: database.read(request, state => state.offices.all().keys()) }
 }
 
-fn show_office(_: SignedIn<Text>, request: Request, id: Id) -> Calendar {
-  error.found(database.read(request, state => state.offices.get(id)))
+fn show_office(_: SignedIn<Text>, request: Request, id: Id) -> Response {
+  tagged(error.found(database.read(request, state => state.offices.get(id))))
 }
 
-fn show_customer(_: SignedIn<Text>, request: Request, id: Id) -> Calendar {
-  error.found(database.read(request, state => state.customers.get(id)))
+fn show_customer(_: SignedIn<Text>, request: Request, id: Id) -> Response {
+  tagged(error.found(database.read(request, state => state.customers.get(id))))
 }
 
 fn put_office(manager: Staff<Text>, request: Request, id: Id, calendar: Calendar) -> Response {
-  database.write(request, manager, (state, _) => put(edit state.offices, id, calendar))
+  database.write(request, manager, (state, _) => put(request, edit state.offices, id, calendar))
 }
 
 fn put_customer(manager: Staff<Text>, request: Request, id: Id, calendar: Calendar) -> Response {
-  database.write(request, manager, (state, _) => put(edit state.customers, id, calendar))
+  database.write(request, manager, (state, _) => put(request, edit state.customers, id, calendar))
 }
 
-fn put(edit calendars: store.Table<Text, Calendar>, id: Str, calendar: Calendar) -> Response {
+fn put(
+  request: Request,
+  edit calendars: store.Table<Text, Calendar>,
+  id: Str,
+  calendar: Calendar,
+) -> Response {
+  refuse_stale(request, calendars.get(id))
   status: u16 = if calendars.has(id) { 200 } else { 201 }
   calendars.put(id, calendar)
   http.json_of(status, calendar)

@@ -968,7 +968,7 @@ test "If-Match takes a list of tags, and compares them strongly" {
       expect put_if(tags, path, body).status() == 200
     }
 
-    for tags in ["W/{tag}", tag.replace("\"", ""), `"a", "b"`, `"*"`, `"a,*,b"`, many, ""] {
+    for tags in ["W/{tag}", tag.replace("\"", ""), `"a", "b"`, `"*"`, `"a,*,b"`, many, ","] {
       expect put_if(tags, path, body).status() == 412
     }
   })
