@@ -186,8 +186,28 @@ bring that nearer. A wait of 27 years costs a report about 2 ms on nine-to-five 
 the largest. The opening hour replays a wait for each office that held it, so one of 27 years with 1,098
 handoffs took 0.2 s among 3 offices, 17 s among 300, and got 504 among 1,000.
 
-All data is kept in memory, and a report needs room besides for the id of each request in its period.
-One that gets 507 needs a shorter period, or a higher `STET_MEMORY`.
+### Memory
+All data is kept in memory, and so is each retry key for its day, at 300 to 500 bytes. `STET_MEMORY` sets
+how much the server may use, as in `STET_MEMORY=16G`. By default that's all that the machine or container has.
+
+A report or the waiting list needs room besides while it runs, and has no fixed limit of its own. A smaller
+page doesn't need less. These sizes are for ids of 36 characters, and grow with longer ones:
+
+| Read | Needs room for |
+|-|-|
+| Each report | The id of each request in its period, about 100 bytes each. That includes older requests that hadn't been closed |
+| The closed handoffs | Also each closed handoff in the period, about 200 bytes each. 1,400,000 took 280 MB in all, and 1 s |
+| The opening hour | Also its replay of one wait at a time, up to 20 KB for each year of the wait at each office that held it |
+| The waiting list | The id of each request that isn't closed, or with `until` that was opened by then and not yet closed for good. Also about 100 bytes for each that's waiting |
+
+Keep the data and all of the reads that run at once under half of `STET_MEMORY`. Past that, memory counts as
+nearly full, and a report or the waiting list may be stopped with **503 `unavailable`, 507 `over_memory` or 500
+`over_cpu`,** though `/healthz` still says "ok". A higher `STET_MEMORY` cures that, if the machine has it. So may
+a shorter period for a report, but the waiting list has none to shorten. A server that's busy with too many long
+reads can give that 503 or 500 too, whatever its memory, so try once more first.
+
+Once memory is 70% full, a desk's post with a new key may get 507, and from 75% any post may. Nothing is saved
+then, so send it again when there's more.
 
 ## What's proved, and what's tested
 The numbers are those of the rules in NOTES.md. The proofs are for every calendar, history and period.
@@ -288,6 +308,7 @@ request.
   other three outcomes; the report's `met`; and the waiting list's order and `minutes`, and that it
   agrees with `still_waiting`. These are compared with the same model.
 - **The reports' cost:** their time on a backlog of long waits, and their memory for an early period.
-  So is the waiting list's, among closed requests.
+  So is the waiting list's, among closed requests, and that more memory cures a refusal of any of them.
 - **The running server:** that a stranger's replies don't depend on what's stored, desks that post at
-  once, retries, crashes and disk faults, and the largest calendars, targets and history.
+  once, retries, an import with 100,001 keys, crashes and disk faults, an earlier release's data, and the
+  largest calendars, targets and history.

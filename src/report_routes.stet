@@ -1,5 +1,6 @@
 // The routes for managers' reports.
 import error
+import system
 import server/http { Request, Staff }
 import server/verbs { Verbs }
 import ./handoffs { ClosedHandoffs }
@@ -11,11 +12,17 @@ import ./state { database }
 import ./target_report { TargetReport }
 import ./totals { Totals }
 
+// For a read whose memory grows with the history. The library's fixed limit for one request would
+// refuse it however much the server had. STET_MEMORY still stops it before the server runs out.
+pub const whole_history = http.Options { memory: system.no_limit }
+
 pub fn add_routes(edit router: http.Router<Text>) {
-  router.read("GET /reports/totals", show_totals)
-  router.read("GET /reports/closed-handoffs", show_closed_handoffs)
-  router.read("GET /reports/opening-hour", show_opening_hour)
-  router.read("GET /reports/targets", show_targets)
+  router.with(whole_history, reports => {
+    reports.read("GET /reports/totals", show_totals)
+    reports.read("GET /reports/closed-handoffs", show_closed_handoffs)
+    reports.read("GET /reports/opening-hour", show_opening_hour)
+    reports.read("GET /reports/targets", show_targets)
+  })
 }
 
 data PeriodQuery is http.Query { from: Instant?, until: Instant? }

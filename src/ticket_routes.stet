@@ -5,7 +5,7 @@ import server/http { Request, Response, SignedIn }
 import server/verbs { Verbs }
 import ./ids { Id }
 import ./instants { Instant, current_minute, last_minute }
-import ./report_routes { PageQuery }
+import ./report_routes { PageQuery, whole_history }
 import ./state { database, State }
 import ./ticket { Refusal, Ticket }
 import ./ticket_json { EventJson, TicketJson }
@@ -15,7 +15,7 @@ pub fn add_routes(edit router: http.Router<Text>) {
   router.write("POST /requests", open_ticket)
   router.write("POST /requests/:id/events", add_event)
   router.read("GET /requests/:id", show_ticket)
-  router.read("GET /waiting", list_waiting)
+  router.with(whole_history, group => group.read("GET /waiting", list_waiting))
 }
 
 // How far ahead of this server's clock a help desk's may be.

@@ -32,7 +32,7 @@ fn main() {
   save_copies(ticket, requests, id_size: 8_000)
 
   api = client(manager_token)
-  var server = start(memory: "1G")
+  var server = start(memory: "300M")
   for (path, _) in reads {
     :response(reply) = api.send(path, web.Request {}) else panic("the server didn't answer")
     is_refused =
