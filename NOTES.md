@@ -1,10 +1,7 @@
 # Notes
 
 ## Open questions
-- Should an office that has no hour to add still get a row in the opening-hour report? With `days` or
-  `hours`, the ticket asks for a row for each office, but rule 7 forbids advising a retired office, or an
-  hour that's already covered. Rule 7 is kept. So a retired office gets no row, and nor does one whose
-  latest hours cover every allowed hour. Even a row of 0 minutes names an hour that isn't covered.
+None.
 
 ## Rules that must always hold
 1. Each minute of a request belongs to exactly one office or to the customer.
@@ -61,6 +58,8 @@
   from Monday, and then to the first office by id. If no allowed hour would have helped, `best` is null.
 - `days` and `hours` count as given even if they allow the whole week, so offices then get their rows of
   0 minutes too.
+- Rule 7 holds with `days` or `hours` too. A retired office has no row, nor has one whose latest hours cover
+  every allowed hour, and even a row of 0 minutes names an hour that isn't covered.
 - A target's `from` takes effect from the start of the minute that it's in, as an event does.
 - Only a reply to a waiting customer makes later waits `next_reply`, and it does so even if the wait
   that it answered had no target.
