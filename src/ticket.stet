@@ -43,6 +43,8 @@ pub Ticket is store.Row {
     var events = List<Event>()
     for seen, event in old.events {
       invariant is_permutation(events, old.events[..seen])
+
+      // Only a reply moves, and only ahead, so a full ticket still ends with its closing.
       invariant if old.events[..seen].last()?.action is some(:closing) {
         events.last()?.action is some(:closing)
       }
@@ -107,8 +109,6 @@ fn place_for(events: [Event], event: Event) -> Size {
   claim every i in result..events.size { event.at.micros <= events[i].at.micros }
 
   end = events.partition_point(earlier => earlier.at.micros <= event.at.micros)
-  prove events[..end].count(it => it.at.micros <= event.at.micros) == end
-  prove events[end..].count(it => it.at.micros <= event.at.micros) == 0
   if event.action is not :reply { return end }
 
   var position = end
@@ -210,18 +210,11 @@ pub proof fn a_reply_and_a_closing_may_be_posted_in_either_order(ticket: Ticket,
   spec place = ticket.events.count(it => it.at.micros <= at.micros)
   spec (before, after) = (ticket.events[..place], ticket.events[place..])
   prove place_for(ticket.events, reply) == place and place_for(ticket.events, closing) == place
-  prove every event in before { event.at.micros < at.micros }
-  prove every event in after { at.micros < event.at.micros }
   replied = ticket.with_one(reply) else return
   closed = ticket.with_one(closing) else return
   prove replied.events == before + [reply] + after and closed.events == before + [closing] + after
   prove place_for(replied.events, closing) == place + 1
   prove overtakes(reply, closed.events, place) and place_for(closed.events, reply) == place
-  prove replied.events[..place + 1] == before + [reply] and replied.events[place + 1..] == after
-  prove closed.events[..place] == before and closed.events[place..] == [closing] + after
-  prove replied.with_one(closing) is some(both)
-    and both.events == before + [reply] + [closing] + after
-  prove closed.with_one(reply) is some(both) and both.events == before + [reply] + [closing] + after
 }
 
 // The ticket once these have been posted in turn, or none if either is refused.

@@ -25,7 +25,10 @@ pub fn save_copies(ticket: Ticket, count: Int, id_size: Size) {
   with saved_state.Store = database.open() {
     for first in 0..count by 1_000 {
       database.change(rules.no_caller(), (state, _) => {
-        if not ticket.all_offices(office => state.offices.has(office)) { panic("an office is unknown") }
+        if not ticket.all_offices(office => state.offices.has(office)) {
+          panic("an office is unknown")
+        }
+
         for number in first..min(first + 1_000, count) {
           state.tickets.insert(id(number, id_size), ticket)
         }
