@@ -14,8 +14,8 @@ each wait against the managers' reply targets, and lists who is waiting and when
 Each setting is a comma-separated list of `name:token`. The server listens on `HOST` and `PORT`
 (127.0.0.1 and 8080), and keeps its data in the folder `DATA` (data/).
 
-It converts an earlier release's requests as it starts, and that release can't open the folder afterwards.
-To be able to go back, stop the server and copy the folder before you upgrade.
+It converts an earlier release's requests as it starts. Once it has saved a request, that release can't
+open the folder, so to be able to go back, stop the server and copy the folder before you upgrade.
 
 ## An example
 Sina writes from Pago Pago on Thursday afternoon, which is Friday in Apia. Apia hands her request on
@@ -200,11 +200,11 @@ page doesn't need less. These sizes are for ids of 36 characters, and grow with 
 | The opening hour | Also its replay of one wait at a time, up to 20 KB for each year of the wait at each office that held it |
 | The waiting list | The id of each request that isn't closed, or with `until` that was opened by then and not yet closed for good. Also about 100 bytes for each that's waiting |
 
-Keep the data and all of the reads that run at once under half of `STET_MEMORY`. Past that, memory counts as
-nearly full, and a report or the waiting list may be stopped with **503 `unavailable`, 507 `over_memory` or 500
-`over_cpu`,** though `/healthz` still says "ok". A higher `STET_MEMORY` cures that, if the machine has it. So may
-a shorter period for a report, but the waiting list has none to shorten. A server that's busy with too many long
-reads can give that 503 or 500 too, whatever its memory, so try once more first.
+Keep the data and all of the reads that run at once under half of `STET_MEMORY`. Past that, memory is nearly
+full, and a report or the waiting list may be stopped with **503 `unavailable`, 507 `over_memory` or 500
+`over_cpu`,** though `/healthz` still says "ok". A higher `STET_MEMORY` cures that, if the machine has it.
+So may a shorter period for a report, but the waiting list has none to shorten. A server that's busy with
+too many long reads can give that 503 or 500 too, whatever its memory, so try once more first.
 
 Once memory is 70% full, a desk's post with a new key may get 507, and from 75% any post may. Nothing is saved
 then, so send it again when there's more.
