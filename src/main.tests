@@ -74,15 +74,18 @@ test "a help desk reads calendars, and an office's is apart from a customer's" {
   })
 }
 
-// The scene's clock starts on Monday 2027-03-01, just after 09:00 UTC.
+// README.md's two offices. The scene's clock starts on Monday 2027-03-01, just after 09:00 UTC.
 fn with_offices(scene: fn()) {
   with_server(() => {
-    for (office, offset) in [("apia", "+13:00"), ("auckland", "+13:00"), ("pago-pago", "-11:00")] {
-      expect manager().put("/offices/{office}", nine_to_five(offset)).status() == 201
-    }
-
+    expect manager().put("/offices/apia", nine_to_five("+13:00")).status() == 201
+    expect manager().put("/offices/pago-pago", nine_to_five("-11:00")).status() == 201
     scene()
   })
+}
+
+// A third office, which README.md doesn't have.
+fn add_auckland() {
+  expect manager().put("/offices/auckland", nine_to_five("+13:00")).status() == 201
 }
 
 fn open(id: Str, office: Str, at: Str, customer: Str = "sina") -> Reply {
@@ -108,7 +111,7 @@ test "a request is opened once, at a known office, and not in the future" {
     expect open("1", "apia", "1970-01-01T00:00:00Z").text_at("field") == "at"
     expect open("a/b", "apia", "2027-02-22T09:00:00Z").text_at("field") == "id"
     expect open("1", "apia", "2027-03-01T09:04:00Z").status() == 201
-    expect refusal(open("1", "auckland", "2027-02-22T09:00:00Z")) == "409 id_taken"
+    expect refusal(open("1", "pago-pago", "2027-02-22T09:00:00Z")) == "409 id_taken"
   })
 }
 
@@ -123,7 +126,7 @@ test "an event needs a request, a time in that request's life, and for a handoff
     expect post("1", "handoff", at).text_at("field") == "to"
     misplaced = `{"kind":"reply","to":"apia","at":"2027-02-22T09:00:00Z"}`
     expect desk().post("/requests/1/events", misplaced).text_at("field") == "to"
-    expect hand_off("1", "auckland", at).status() == 201
+    expect hand_off("1", "pago-pago", at).status() == 201
   })
 }
 
@@ -136,23 +139,47 @@ test "a help desk's clock may be five minutes ahead, and no more" {
   })
 }
 
-// Sina, in Pago Pago, writes on Thursday afternoon, which is Friday in Apia. Apia hands her on
-// after Pago Pago has closed, and Pago Pago answers on its Friday, which is Apia's Saturday.
-fn post_sinas_request() {
+// README.md's example is request 1. Sina, in Pago Pago, writes on Thursday afternoon, which is
+// Friday in Apia.
+fn open_example() {
   expect manager().put("/customers/sina", nine_to_five("-11:00")).status() == 201
-  expect open("1", "apia", "2027-02-18T16:00:00-11:00").status() == 201
-  expect post("1", "reply", "2027-02-19T09:45:00-11:00").status() == 201  // ahead of its handoff
-  expect post("1", "acknowledgment", "2027-02-19T16:00:05+13:00").status() == 201
-  expect hand_off("1", "pago-pago", "2027-02-19T17:30:00+13:00").status() == 201
-  expect post("1", "closing", "2027-02-19T12:00:00-11:00").status() == 201
+  expect open("1", "apia", "2026-11-19T16:00:00-11:00").status() == 201
+}
+
+// Apia hands her on after Pago Pago has closed, and Pago Pago answers on its Friday, which is
+// Apia's Saturday.
+const example_events: List<Text> = [
+  `{"kind":"acknowledgment","at":"2026-11-20T16:00:05+13:00"}`,
+  `{"kind":"handoff","to":"pago-pago","at":"2026-11-20T17:30:00+13:00"}`,
+  `{"kind":"reply","at":"2026-11-20T09:45:00-11:00"}`,
+]
+
+fn post_example(events: [Text] = example_events) {
+  open_example()
+  for event in events {
+    expect desk().post("/requests/1/events", event).status() == 201
+  }
+}
+
+// README.md leaves the request open. This closes it at noon, 135 minutes after its reply.
+fn close_example() {
+  expect post("1", "closing", "2026-11-20T12:00:00-11:00").status() == 201
+}
+
+fn with_example(scene: fn()) {
+  with_offices(() => {
+    post_example()
+    scene()
+  })
 }
 
 test "a wait is split by who held the request and whether they were open" {
   with_offices(() => {
-    post_sinas_request()
+    post_example(each(example_events, example_events.reversed()))
+    close_example()
     shown = desk().get("/requests/1")
     expect shown.text_at("id") == "1" and shown.text_at("customer") == "sina"
-    expect shown.text_at("opened_at") == "2027-02-19T03:00:00Z"
+    expect shown.text_at("opened_at") == "2026-11-20T03:00:00Z"
     expect shown.text_at("status") == "closed" and shown.text_at("office") == "pago-pago"
     expect shown.int_at("minutes") == 1200 and shown.int_at("waits.size") == 1
     expect shown.text_at("waits.0.ending") == "answered"
@@ -160,13 +187,13 @@ test "a wait is split by who held the request and whether they were open" {
     expect shown.int_at("waits.0.office_working_minutes") == 105
     expect shown.int_at("waits.0.customer_working_minutes") == 105
     expect shown.json_at("waits.0.legs.0")
-      == `{"office":"apia","from":"2027-02-19T03:00:00Z","until":"2027-02-19T04:30:00Z","working_minutes":60,"closed_minutes":30}`
+      == `{"office":"apia","from":"2026-11-20T03:00:00Z","until":"2026-11-20T04:30:00Z","working_minutes":60,"closed_minutes":30}`
     expect shown.json_at("waits.0.legs.1")
-      == `{"office":"pago-pago","from":"2027-02-19T04:30:00Z","until":"2027-02-19T20:45:00Z","working_minutes":45,"closed_minutes":930}`
+      == `{"office":"pago-pago","from":"2026-11-20T04:30:00Z","until":"2026-11-20T20:45:00Z","working_minutes":45,"closed_minutes":930}`
     expect shown.json_at("with_customer")
-      == `[{"from":"2027-02-19T20:45:00Z","until":"2027-02-19T23:00:00Z","status":"answered","minutes":135,"customer_working_minutes":135}]`
+      == `[{"from":"2026-11-20T20:45:00Z","until":"2026-11-20T23:00:00Z","status":"answered","minutes":135,"customer_working_minutes":135}]`
     expect shown.json_at("events.1")
-      == `{"at":"2027-02-19T04:30:00Z","kind":"handoff","to":"pago-pago"}`
+      == `{"at":"2026-11-20T04:30:00Z","kind":"handoff","to":"pago-pago"}`
     expect desk().get("/requests/2").status() == 404
   })
 }
@@ -216,8 +243,9 @@ test "a wait grows with the clock, and a calendar that's supplied later applies 
 }
 
 test "each office is charged its own minutes, and the one that replies has the whole wait" {
-  with_offices(() => {
-    post_sinas_request()
+  with_example(() => {
+    close_example()
+    add_auckland()
     totals = manager().get("/reports/totals")
     expect totals.text_at("offices.0.office") == "apia"
     expect totals.json_at("offices.0.held")
@@ -234,17 +262,17 @@ test "each office is charged its own minutes, and the one that replies has the w
 }
 
 test "a period has its own minutes, and the waits that ended in it" {
-  with_offices(() => {
-    post_sinas_request()
-    early = manager().get("/reports/totals?until=2027-02-19T17:00:00%2B13:00")
+  with_example(() => {
+    close_example()
+    early = manager().get("/reports/totals?until=2026-11-20T17:00:00%2B13:00")
     expect early.int_at("offices.0.held.minutes") == 60
-    expect early.int_at("offices.0.still_waiting") == 1 and early.int_at("offices.2.responses") == 0
+    expect early.int_at("offices.0.still_waiting") == 1 and early.int_at("offices.1.responses") == 0
 
-    late = manager().get("/reports/totals?from=2027-02-19T20:45:00Z")
-    expect late.int_at("offices.2.held.minutes") == 0
-    expect late.int_at("offices.2.response_time.minutes") == 1065
+    late = manager().get("/reports/totals?from=2026-11-20T20:45:00Z")
+    expect late.int_at("offices.1.held.minutes") == 0
+    expect late.int_at("offices.1.response_time.minutes") == 1065
 
-    backward = "/reports/totals?from=2027-02-20T00:00:00Z&until=2027-02-19T00:00:00Z"
+    backward = "/reports/totals?from=2026-11-21T00:00:00Z&until=2026-11-20T00:00:00Z"
     expect manager().get(backward).text_at("field") == "until"
   })
 }
@@ -264,16 +292,16 @@ test "a closing on the edge between two periods belongs to the later one" {
 }
 
 test "handoffs to a closed office are listed, with why it was closed and when it opens" {
-  with_offices(() => {
-    post_sinas_request()
-    holiday = nine_to_five("+13:00", `"holidays":["2027-02-08"],`)
-    expect manager().put("/offices/auckland", holiday).status() == 200
+  with_example(() => {
+    close_example()
+    holiday = nine_to_five("+13:00", `"holidays":["2026-11-09"],`)
+    expect manager().put("/offices/auckland", holiday).status() == 201
     expect manager().put("/offices/suva", `{"utc_offset":"+12:00","hours":{}}`).status() == 201
-    expect open("2", "apia", "2027-02-08T09:00:00+13:00").status() == 201
-    expect hand_off("2", "auckland", "2027-02-08T10:00:00+13:00").status() == 201
-    expect hand_off("2", "apia", "2027-02-09T09:00:00+13:00").status() == 201  // just open
-    expect post("2", "reply", "2027-02-09T09:30:00+13:00").status() == 201
-    expect hand_off("2", "suva", "2027-02-09T10:00:00+13:00").status() == 201
+    expect open("2", "apia", "2026-11-09T09:00:00+13:00").status() == 201
+    expect hand_off("2", "auckland", "2026-11-09T10:00:00+13:00").status() == 201
+    expect hand_off("2", "apia", "2026-11-10T09:00:00+13:00").status() == 201  // just open
+    expect post("2", "reply", "2026-11-10T09:30:00+13:00").status() == 201
+    expect hand_off("2", "suva", "2026-11-10T10:00:00+13:00").status() == 201
 
     listed = manager().get("/reports/closed-handoffs")
     expect listed.int_at("total") == 3
@@ -281,7 +309,7 @@ test "handoffs to a closed office are listed, with why it was closed and when it
     expect listed.json_at("handoffs.1.opens_at") == "null"
     expect listed.json_at("handoffs.1.customer_waiting") == "false"
     expect listed.json_at("handoffs.2")
-      == `{"request":"1","at":"2027-02-19T04:30:00Z","from":"apia","to":"pago-pago","customer_waiting":true,"local_time":"2027-02-18 17:30","weekday":"thursday","reason":"outside_hours","opens_at":"2027-02-19T20:00:00Z"}`
+      == `{"request":"1","at":"2026-11-20T04:30:00Z","from":"apia","to":"pago-pago","customer_waiting":true,"local_time":"2026-11-19 17:30","weekday":"thursday","reason":"outside_hours","opens_at":"2026-11-20T20:00:00Z"}`
 
     page = manager().get("/reports/closed-handoffs?skip=1&limit=1")
     expect page.int_at("total") == 3 and page.int_at("handoffs.size") == 1
@@ -291,43 +319,29 @@ test "handoffs to a closed office are listed, with why it was closed and when it
     }
 
     expect manager().get("/reports/closed-handoffs?skip=9").int_at("handoffs.size") == 0
-    expect manager().get("/reports/closed-handoffs?from=2027-02-09T00:00:00Z").int_at("total") == 1
-    expect manager().get("/reports/closed-handoffs?until=2027-02-09T00:00:00Z").int_at("total") == 2
+    expect manager().get("/reports/closed-handoffs?from=2026-11-10T00:00:00Z").int_at("total") == 1
+    expect manager().get("/reports/closed-handoffs?until=2026-11-10T00:00:00Z").int_at("total") == 2
     expect desk().get("/reports/closed-handoffs").status() == 403
   })
 }
 
 test "a manager is told the opening hour that would help most" {
   with_offices(() => {
+    add_auckland()
     expect manager().get("/reports/opening-hour").body == `{"best":null,"by_office":[]}`
-    post_sinas_request()
+    post_example()
+    close_example()
 
     // Pago Pago needed 45 minutes, so the half hour that was left of 17:00-18:00 wouldn't do.
     advice = manager().get("/reports/opening-hour")
     expect advice.json_at("best")
       == `{"office":"pago-pago","weekday":"thursday","hours":"18:00-19:00","minutes_saved":900,"waits_shortened":1}`
     expect advice.int_at("by_office.size") == 1
-    expect manager().get("/reports/opening-hour?from=2027-02-20T00:00:00Z").json_at("best")
+    expect manager().get("/reports/opening-hour?from=2026-11-21T00:00:00Z").json_at("best")
       == "null"
-    expect manager().get("/reports/opening-hour?until=2027-02-19T20:45:00Z").json_at("best")
+    expect manager().get("/reports/opening-hour?until=2026-11-20T20:45:00Z").json_at("best")
       == "null"
     expect desk().get("/reports/opening-hour").status() == 403
-  })
-}
-
-// The example in README.md, which is advised to open Pago Pago on Thursday from 18:00 to 19:00.
-fn post_example() {
-  expect manager().put("/customers/sina", nine_to_five("-11:00")).status() == 201
-  expect open("1", "apia", "2026-11-19T16:00:00-11:00").status() == 201
-  expect post("1", "acknowledgment", "2026-11-20T16:00:05+13:00").status() == 201
-  expect hand_off("1", "pago-pago", "2026-11-20T17:30:00+13:00").status() == 201
-  expect post("1", "reply", "2026-11-20T09:45:00-11:00").status() == 201
-}
-
-fn with_example(scene: fn()) {
-  with_offices(() => {
-    post_example()
-    scene()
   })
 }
 
@@ -398,16 +412,6 @@ test "a retired office isn't advised to open, and keeps its past totals" {
   })
 }
 
-// Auckland would have a row too, so this has just the two offices that README.md sets up.
-fn with_two_offices(scene: fn()) {
-  with_server(() => {
-    expect manager().put("/offices/apia", nine_to_five("+13:00")).status() == 201
-    expect manager().put("/offices/pago-pago", nine_to_five("-11:00")).status() == 201
-    post_example()
-    scene()
-  })
-}
-
 // The opening-hour report's rows. It also checks that `best` is the first, unless that saves
 // nothing.
 fn advised(query: Str) -> List<Text> {
@@ -424,7 +428,7 @@ fn advised(query: Str) -> List<Text> {
 }
 
 test "an office that no hour would help has a row once days or hours are given" {
-  with_two_offices(() => {
+  with_example(() => {
     thursday = "pago-pago thursday 18:00-19:00: 900 in 1"
     expect advised("") == [thursday]
     expect advised("days=&hours=") == [thursday]
@@ -434,7 +438,7 @@ test "an office that no hour would help has a row once days or hours are given" 
 }
 
 test "the opening hour is chosen from the days or the hours that are given" {
-  with_two_offices(() => {
+  with_example(() => {
     expect advised("hours=07:00-18:00")
       == ["pago-pago friday 07:00-08:00: 120 in 1", "apia monday 07:00-08:00: 0 in 0"]
     expect advised("days=friday")
@@ -443,7 +447,7 @@ test "the opening hour is chosen from the days or the hours that are given" {
 }
 
 test "a manager can ask what one hour would save at each office" {
-  with_two_offices(() => {
+  with_example(() => {
     expect advised("days=thursday&hours=17:00-18:00")
       == ["pago-pago thursday 17:00-18:00: 30 in 1", "apia thursday 17:00-18:00: 0 in 0"]
     expect advised("days=thursday&hours=23:00-24:00")
@@ -452,7 +456,7 @@ test "a manager can ask what one hour would save at each office" {
 }
 
 test "if no allowed hour would help, each office has the earliest, and none is best" {
-  with_two_offices(() => {
+  with_example(() => {
     expect advised("days=sunday,saturday,sunday")
       == ["apia saturday 00:00-01:00: 0 in 0", "pago-pago saturday 00:00-01:00: 0 in 0"]
     expect advised("hours=07:00-19:00&from=2026-12-01T00:00:00Z")
@@ -461,7 +465,7 @@ test "if no allowed hour would help, each office has the earliest, and none is b
 }
 
 test "a wait that began on a day that isn't allowed still counts for the hours that are" {
-  with_two_offices(() => {
+  with_example(() => {
     expect open("2", "apia", "2026-11-21T10:00:00+13:00").status() == 201
     expect post("2", "reply", "2026-11-23T09:30:00+13:00").status() == 201
     thursday = "pago-pago thursday 18:00-19:00: 900 in 1"
@@ -475,7 +479,7 @@ test "a wait that began on a day that isn't allowed still counts for the hours t
 }
 
 test "days and hours that make no sense are refused, and the field is named" {
-  with_two_offices(() => {
+  with_example(() => {
     for (field, values) in [
       ("days", ["Monday", "mon", "monday,", "%20", "monday&days=friday"]),
       ("hours", ["07:30-19:00", "19:00-07:00", "07:00-07:00", "07:00-25:00", "7-19"]),
@@ -491,7 +495,7 @@ test "days and hours that make no sense are refused, and the field is named" {
 }
 
 test "a row never has an hour that's already worked, even if that leaves an office without one" {
-  with_two_offices(() => {
+  with_example(() => {
     expect advised("days=monday&hours=09:00-18:00")
       == ["apia monday 17:00-18:00: 0 in 0", "pago-pago monday 17:00-18:00: 0 in 0"]
     expect advised("days=monday&hours=09:00-17:00").is_empty()
@@ -502,7 +506,7 @@ test "a row never has an hour that's already worked, even if that leaves an offi
 }
 
 test "a retired office has no row, whichever days and hours are given" {
-  with_two_offices(() => {
+  with_example(() => {
     change_pago_pagos_hours([("2026-12-01", "\{}")])
     expect advised("hours=07:00-19:00") == ["apia monday 07:00-08:00: 0 in 0"]
   })
@@ -515,7 +519,7 @@ fn undo_a_handoff(out_at: Str, back_at: Str) {
 }
 
 test "a handoff that's undone within its minute leaves the advice alone, and is still shown" {
-  with_two_offices(() => {
+  with_example(() => {
     undo_a_handoff("09:44:00", each("09:44:00", "09:44:59"))
     expect advised("") == ["pago-pago thursday 18:00-19:00: 900 in 1"]
     expect desk().get("/requests/1").int_at("waits.0.legs.size") == 4
@@ -524,14 +528,14 @@ test "a handoff that's undone within its minute leaves the advice alone, and is 
 }
 
 test "an office that held a wait into the next minute takes its turn in the replay" {
-  with_two_offices(() => {
+  with_example(() => {
     undo_a_handoff("09:43:59", "09:44:00")
     expect advised("") == ["apia saturday 09:00-10:00: 1 in 1"]
   })
 }
 
 test "the office that replies takes its turn, even within the minute that it got the wait" {
-  with_two_offices(() => {
+  with_example(() => {
     expect open("2", "pago-pago", "2026-11-26T17:30:00-11:00").status() == 201
     expect hand_off("2", "apia", "2026-11-27T09:45:00-11:00").status() == 201
     expect post("2", "reply", "2026-11-27T09:45:30-11:00").status() == 201
@@ -728,6 +732,7 @@ test "the waiting list has those with no due time first, and then the rest as th
 
 test "the waiting list is read by office and in pages" {
   with_three_unanswered(() => {
+    add_auckland()
     page = desk().get("/waiting?until=2026-11-20T04:00:00Z&office=apia&skip=1&limit=1")
     expect page.int_at("total") == 3 and order_of(page) == ["1"]
     expect desk().get("/waiting?skip=9").body == `{"total":3,"waiting":[]}`
@@ -781,6 +786,7 @@ fn counts_in(query: Str) -> List<Text> {
 
 test "the targets report lists every office, and a met wait is for the one that answered" {
   with_example(() => {
+    add_auckland()
     zeros = `"first_reply":{"met":0,"missed":0},"next_reply":{"met":0,"missed":0}`
     offices = ["apia", "auckland", "pago-pago"].map(id => "\{\"office\":\"{id}\",{zeros}}")
     expect manager().get("/reports/targets").body == "\{\"offices\":[{offices.join(",")}]}"
@@ -889,7 +895,7 @@ test "a reply at its closing's instant is for the office that closed the request
     expect hand_off("2", "apia", closed_at).status() == 201
     expect post("2", "reply", closed_at).status() == 201
     expect waits_of("2") == ["930 answered"]
-    expect endings_in("from=2026-11-24T00:00:00Z") == ["apia 0 0", "auckland 0 0", "pago-pago 1 0"]
+    expect endings_in("from=2026-11-24T00:00:00Z") == ["apia 0 0", "pago-pago 1 0"]
     shown = desk().get("/requests/2")
     expect shown.text_at("office") == "apia" and shown.text_at("status") == "closed"
   })
@@ -947,7 +953,7 @@ test "a stale tag is refused for a customer's calendar and for the targets too" 
 }
 
 test "nothing matches a calendar that isn't there, but the empty list of targets is there" {
-  with_two_offices(() => {
+  with_example(() => {
     for path in ["/offices/auckland", "/customers/tavita"] {
       for tags in ["*", tag_of("/offices/apia")] {
         expect put_if(tags, path, nine_to_five("+13:00")).status() == 412
@@ -960,7 +966,7 @@ test "nothing matches a calendar that isn't there, but the empty list of targets
 }
 
 test "If-Match takes a list of tags, and compares them strongly" {
-  with_two_offices(() => {
+  with_example(() => {
     (path, body) = ("/offices/apia", nine_to_five("+13:00"))
     tag = tag_of(path)
     many = List.filled_by(300, number => "\"{number.zero_pad(64)}\"").join(", ")
@@ -977,7 +983,7 @@ test "If-Match takes a list of tags, and compares them strongly" {
 test "a PUT without If-Match goes through, whatever other conditions it has" {
   (name, value) =
     each(("if-none-match", "*"), ("if-unmodified-since", "Sat, 01 Jan 2000 00:00:00 GMT"))
-  with_two_offices(() => {
+  with_example(() => {
     careful = manager().with_header(name, value)
     expect careful.put("/offices/apia", nine_to_five("+13:00")).status() == 200
     expect careful.put("/offices/auckland", nine_to_five("+13:00")).status() == 201
@@ -1013,7 +1019,7 @@ fn versions_of(path: Str) -> List<Text> {
 }
 
 test "a PUT with a tag goes through exactly when what was read with it still stands" (seed: u64) {
-  with_two_offices(() => {
+  with_example(() => {
     var rng = random.new(seed)
     var reads = editable_paths.map(path => (copy path, manager().get(path)))
     for _ in 0..30 {
@@ -1048,7 +1054,7 @@ test "a PUT with a tag goes through exactly when what was read with it still sta
 
 test "of managers who edit what they all read at once, just one succeeds, and that edit stays" {
   path = editable_paths[each(0, 2, 3)]
-  with_two_offices(() => {
+  with_example(() => {
     (tag, versions) = (tag_of(path), versions_of(path))
     replies = simulate(only: [], () => tasks.map_index(3, i => put_if(tag, path, versions[i + 1])))
     expect replies.map(reply => reply.status()).sorted() == [200, 412, 412]
@@ -1136,35 +1142,31 @@ test "a request takes 1,100 events, and the last has to close it" {
 test "when two desks open the same request at once, only one succeeds" {
   with_offices(() => {
     statuses = simulate(only: [], () => tasks.map_index(2, i => {
-      open("1", ["apia", "auckland"][i], "2027-02-22T09:00:00Z").status()
+      open("1", ["apia", "pago-pago"][i], "2027-02-22T09:00:00Z").status()
     }))
 
     expect statuses.has(201) and statuses.has(409)
     expect desk().get("/requests/1").text_at("office")
-      == if statuses[0] == 201 { "apia" } else { "auckland" }
+      == if statuses[0] == 201 { "apia" } else { "pago-pago" }
   })
 }
 
-// One of three events that make a wait of two hours, the second of them in Auckland.
+// Posts one of the example's three events, with a retry key.
 fn post_part(part: Int) -> Reply {
-  body = [
-    `{"kind":"acknowledgment","at":"2027-02-22T09:01:00+13:00"}`,
-    `{"kind":"handoff","to":"auckland","at":"2027-02-22T10:00:00+13:00"}`,
-    `{"kind":"reply","at":"2027-02-22T11:00:00+13:00"}`,
-  ][part]
-
-  desk().with_header("idempotency-key", "part-{part}").post("/requests/1/events", body)
+  desk()
+    .with_header("idempotency-key", "part-{part}")
+    .post("/requests/1/events", example_events[part])
 }
 
 fn expect_each_part_once() {
   shown = desk().get("/requests/1")
-  expect shown.int_at("events.size") == 3 and shown.int_at("waits.0.minutes") == 120
-  expect shown.int_at("waits.0.legs.1.working_minutes") == 60
+  expect shown.int_at("events.size") == 3 and shown.int_at("waits.0.minutes") == 1065
+  expect shown.int_at("waits.0.legs.1.working_minutes") == 45
 }
 
 test "events that are posted at once are all kept, and give the same wait in any order" {
   with_offices(() => {
-    expect open("1", "apia", "2027-02-22T09:00:00+13:00").status() == 201
+    open_example()
     statuses = simulate(only: [], () => tasks.map_index(3, part => post_part(part).status()))
     expect statuses == [201, 201, 201]
     expect_each_part_once()
@@ -1191,7 +1193,7 @@ test "a desk that polls while others write sees each request once, with one of t
 
 test "whatever fails, an accepted event is kept, and a retry doesn't record it twice" {
   with_offices(() => {
-    expect open("1", "apia", "2027-02-22T09:00:00+13:00").status() == 201
+    open_example()
     replies = simulate(() => tasks.map_index(3, part => post_part(part)))
     saved = desk().get("/requests/1").json_at("events")
     for reply in replies {
@@ -1204,8 +1206,7 @@ test "whatever fails, an accepted event is kept, and a retry doesn't record it t
 }
 
 test "a stranger sees nothing" {
-  with_offices(() => {
-    post_sinas_request()
+  with_example(() => {
     for stranger in [anonymous(), anonymous().with_header("authorization", "Bearer a-guess")] {
       for path in [
         "/offices",
