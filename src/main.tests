@@ -104,6 +104,20 @@ fn hand_off(id: Str, to: Str, at: Str) -> Reply {
 
 fn refusal(reply: Reply) -> Text { "{reply.status()} {reply.text_at("error")}" }
 
+// These fields of the object at `path`, with spaces between them.
+fn fields_at(reply: Reply, path: Str, fields: [Str]) -> Text {
+  fields.map(field => reply.json_at("{path}.{field}").replace("\"", "")).join(" ")
+}
+
+// The same for each item of the list at `path`.
+fn rows_at(reply: Reply, path: Str, fields: [Str]) -> List<Text> {
+  List.filled_by(reply.int_at("{path}.size"), index => fields_at(reply, "{path}.{index}", fields))
+}
+
+fn waits_of(id: Str) -> List<Text> {
+  rows_at(desk().get("/requests/{id}"), "waits", ["minutes", "ending"])
+}
+
 test "a request is opened once, at a known office, and not in the future" {
   with_offices(() => {
     expect refusal(open("1", "suva", "2027-02-22T09:00:00Z")) == "400 unknown_office"
@@ -215,11 +229,8 @@ test "a customer's next message starts a new wait, and so does a reopening" {
       expect desk().get("/requests/1").text_at("status") == status
     }
 
+    expect waits_of("1") == ["120 answered", "180 closed_unanswered", "240 answered"]
     shown = desk().get("/requests/1")
-    expect List.filled_by(shown.int_at("waits.size"), index => {
-      "{shown.int_at("waits.{index}.minutes")} {shown.text_at("waits.{index}.ending")}"
-    }) == ["120 answered", "180 closed_unanswered", "240 answered"]
-
     expect shown.text_at("with_customer.0.status") == "answered"
     expect shown.text_at("with_customer.1.status") == "closed"
   })
@@ -360,45 +371,51 @@ fn usual_week_and(more_on_thursday: [Str]) -> Text {
   week.finish()
 }
 
-fn expect_thursday_advised(hours: Str, minutes_saved: Int) {
-  expected = json.object()
-    .put("office", "pago-pago")
-    .put("weekday", "thursday")
-    .put("hours", hours)
-    .put("minutes_saved", minutes_saved)
-    .put("waits_shortened", 1)
-    .finish()
+// The opening-hour report's rows. It also checks that `best` is the first, unless that saves
+// nothing.
+fn advised(query: Str) -> List<Text> {
+  advice = manager().get("/reports/opening-hour?{query}")
+  rows = List.filled_by(advice.int_at("by_office.size"), index => {
+    row = "by_office.{index}"
+    hour = fields_at(advice, row, ["office", "weekday", "hours"])
+    "{hour}: {advice.int_at("{row}.minutes_saved")} in {advice.int_at("{row}.waits_shortened")}"
+  })
 
-  for query in ["", "?until=2026-11-25T00:00:00Z"] {
-    advice = manager().get("/reports/opening-hour{query}")
-    expect advice.json_at("best") == expected and advice.json_at("by_office") == "[{expected}]"
-  }
+  helps = not rows.is_empty() and advice.int_at("by_office.0.minutes_saved") > 0
+  expect advice.json_at("best") == if helps { advice.json_at("by_office.0") } else { "null" }
+  rows
 }
 
+// All time, and a period that ends before any of these tests' changes of hours.
+const periods: List<Text> = ["", "until=2026-11-25T00:00:00Z"]
+
 test "once an office works the advised hour, its next best is advised, whatever the period" {
+  period = each(periods)
   with_example(() => {
     change_pago_pagos_hours([("2026-12-01", usual_week_and(["18:00-19:00"]))])
-    expect_thursday_advised("19:00-20:00", 840)
+    expect advised(period) == ["pago-pago thursday 19:00-20:00: 840 in 1"]
   })
 }
 
 test "an hour that two planned shifts cover isn't advised, and one that's a minute short is" {
+  period = each(periods)
   with_example(() => {
     change_pago_pagos_hours([("2030-01-07", usual_week_and(["18:00-18:30", "18:30-19:00"]))])
-    expect_thursday_advised("19:00-20:00", 840)
+    expect advised(period) == ["pago-pago thursday 19:00-20:00: 840 in 1"]
     change_pago_pagos_hours([("2030-01-07", usual_week_and(["18:00-18:59"]))])
-    expect_thursday_advised("18:00-19:00", 900)
+    expect advised(period) == ["pago-pago thursday 18:00-19:00: 900 in 1"]
   })
 }
 
 test "an hour that an office has stopped working is advised again" {
+  period = each(periods)
   with_example(() => {
     change_pago_pagos_hours([
       ("2026-12-01", usual_week_and(["18:00-19:00"])),
       ("2026-12-15", usual_week_and([])),
     ])
 
-    expect_thursday_advised("18:00-19:00", 900)
+    expect advised(period) == ["pago-pago thursday 18:00-19:00: 900 in 1"]
   })
 }
 
@@ -410,21 +427,6 @@ test "a retired office isn't advised to open, and keeps its past totals" {
     expect manager().get("/reports/opening-hour").body == `{"best":null,"by_office":[]}`
     expect before.status() == 200 and manager().get(november).body == before.body
   })
-}
-
-// The opening-hour report's rows. It also checks that `best` is the first, unless that saves
-// nothing.
-fn advised(query: Str) -> List<Text> {
-  advice = manager().get("/reports/opening-hour?{query}")
-  rows = List.filled_by(advice.int_at("by_office.size"), index => {
-    row = "by_office.{index}"
-    hour = ["office", "weekday", "hours"].map(field => advice.text_at("{row}.{field}")).join(" ")
-    "{hour}: {advice.int_at("{row}.minutes_saved")} in {advice.int_at("{row}.waits_shortened")}"
-  })
-
-  helps = not rows.is_empty() and advice.int_at("by_office.0.minutes_saved") > 0
-  expect advice.json_at("best") == if helps { advice.json_at("by_office.0") } else { "null" }
-  rows
 }
 
 test "an office that no hour would help has a row once days or hours are given" {
@@ -617,11 +619,8 @@ fn with_target(scene: fn()) {
 // Describes the target at this path of a reply.
 fn target_at(shown: Reply, path: Str) -> Text {
   if shown.json_at(path) == "null" { return "none" }
-  values = ["kind", "clock", "minutes", "used_minutes", "due_at", "outcome", "missed_by"].map(
-    field => shown.json_at("{path}.{field}").replace("\"", "")
-  )
-
-  values.join(" ")
+  fields = ["kind", "clock", "minutes", "used_minutes", "due_at", "outcome", "missed_by"]
+  fields_at(shown, path, fields)
 }
 
 fn target_of(id: Str, wait: Int = 0) -> Text {
@@ -699,9 +698,7 @@ fn with_three_unanswered(scene: fn()) {
 }
 
 // The requests in a page of the waiting list.
-fn order_of(listed: Reply) -> List<Text> {
-  List.filled_by(listed.int_at("waiting.size"), row => listed.text_at("waiting.{row}.request"))
-}
+fn order_of(listed: Reply) -> List<Text> { rows_at(listed, "waiting", ["request"]) }
 
 test "the waiting list has those with no due time first, and then the rest as they're due" {
   with_three_unanswered(() => {
@@ -827,21 +824,10 @@ fn with_closed_request(scene: fn()) {
 
 const closed_at = "2026-11-24T09:30:00-11:00"
 
-fn waits_of(id: Str) -> List<Text> {
-  shown = desk().get("/requests/{id}")
-  List.filled_by(shown.int_at("waits.size"), index => {
-    "{shown.int_at("waits.{index}.minutes")} {shown.text_at("waits.{index}.ending")}"
-  })
-}
-
 // Each office's responses, and the waits that it closed unanswered.
 fn endings_in(query: Str) -> List<Text> {
   totals = manager().get("/reports/totals?{query}")
-  List.filled_by(totals.int_at("offices.size"), index => {
-    ["office", "responses", "closed_unanswered"]
-      .map(field => totals.json_at("offices.{index}.{field}").replace("\"", ""))
-      .join(" ")
-  })
+  rows_at(totals, "offices", ["office", "responses", "closed_unanswered"])
 }
 
 fn expect_answered_and_closed() {
@@ -1104,10 +1090,8 @@ test "after a mail loop, the loop is refused and the real conversation is measur
     closed = desk().get("/requests/1")
     expect closed.text_at("status") == "closed" and closed.int_at("events.size") == 1_004
     expect closed.text_at("waits.1.ending") == "answered" and closed.int_at("waits.1.minutes") == 40
-    expect List.filled_by(closed.int_at("waits.1.legs.size"), index => {
-      leg = "waits.1.legs.{index}"
-      "{closed.text_at("{leg}.office")} {closed.int_at("{leg}.working_minutes")}"
-    }) == ["apia 10", "pago-pago 30"]
+    expect rows_at(closed, "waits.1.legs", ["office", "working_minutes"])
+      == ["apia 10", "pago-pago 30"]
   })
 }
 
