@@ -1,7 +1,7 @@
 // Supplying and reading calendars.
 import server/scenarios { kill, start }
 import ../samples { nine_to_five }
-import ./helpers { desk, manager, with_server }
+import ./helpers { desk, manager, with_server, with_target }
 
 with scenarios
 
@@ -26,6 +26,16 @@ test "a calendar that makes no sense is refused, and the field is named" {
       refused = manager().put("/offices/apia", body)
       expect refused.status() == 400 and refused.text_at("field") == field
     }
+  })
+}
+
+test "a body may have 256 KiB, and a larger one changes nothing" {
+  with_target(() => {
+    largest = nine_to_five("+13:00", `"holidays":["2026-12-25"],`).pad_end(262_144)
+    expect manager().put("/offices/apia", largest).status() == 200
+    too_large = nine_to_five("+13:00", `"holidays":["2026-12-26"],`).pad_end(262_145)
+    expect manager().put("/offices/apia", too_large).status() == 413
+    expect desk().get("/offices/apia").json_at("holidays") == `["2026-12-25"]`
   })
 }
 

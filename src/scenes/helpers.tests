@@ -101,6 +101,7 @@ pub fn with_example(scene: fn()) {
   })
 }
 
+// The example, and README.md's one target entry.
 pub fn with_target(scene: fn()) {
   with_example(() => {
     expect put_targets([target()]).status() == 200
@@ -108,6 +109,7 @@ pub fn with_target(scene: fn()) {
   })
 }
 
+// Adds requests a, b and c, which are still waiting. c is from before the target.
 pub fn with_three_unanswered(scene: fn()) {
   with_target(() => {
     expect open("a", "apia", "2026-11-20T16:30:00+13:00").status() == 201

@@ -1,7 +1,10 @@
 // Opening a request and posting its events, also at the same time and with retries.
 import tasks
 import server/scenarios { Reply }
-import ./helpers { desk, example_events, hand_off, open, open_example, post, refusal, with_offices }
+import ./helpers {
+  add_auckland, desk, example_events, hand_off, open, open_example, post, refusal, with_offices,
+  with_target,
+}
 
 with scenarios
 
@@ -85,5 +88,20 @@ test "whatever fails, an accepted event is kept, and a retry doesn't record it t
 
     for part in 0..3 { expect post_part(part).status() == 201 }
     expect_each_part_once()
+  })
+}
+
+test "a post that was refused can be sent again under its key, and then counts once" {
+  with_target(() => {
+    keyed = desk().with_header("idempotency-key", "to-auckland")
+    handoff = `{"kind":"handoff","to":"auckland","at":"2026-11-20T10:00:00-11:00"}`
+    expect refusal(keyed.post("/requests/1/events", handoff)) == "400 unknown_office"
+
+    add_auckland()
+    for _ in 0..2 {
+      expect keyed.post("/requests/1/events", handoff).status() == 201
+    }
+
+    expect desk().get("/requests/1").int_at("events.size") == 4
   })
 }

@@ -89,3 +89,16 @@ test "a reply that finds its request open again answers the new wait" {
     expect waits_of("2") == ["930 closed_unanswered", "0 answered"]
   })
 }
+
+test "of two closings at its instant, a reply goes ahead of the one that wasn't undone" {
+  with_closed_request(() => {
+    for kind in ["reopening", "closing", "reply"] {
+      expect post("2", kind, closed_at).status() == 201
+    }
+
+    shown = desk().get("/requests/2")
+    expect shown.text_at("status") == "closed"
+    expect rows_at(shown, "events", ["kind"]) == ["closing", "reopening", "reply", "closing"]
+    expect waits_of("2") == ["930 closed_unanswered", "0 answered"]
+  })
+}

@@ -53,6 +53,18 @@ test "a stale tag is refused for a customer's calendar and for the targets too" 
   })
 }
 
+test "a tag that's now stale doesn't stop a retry, or hide a body that makes no sense" {
+  with_target(() => {
+    (path, tag) = ("/offices/apia", tag_of("/offices/apia"))
+    with_holiday = nine_to_five("+13:00", `"holidays":["2026-11-20"],`)
+    keyed = manager().with_header("if-match", tag).with_header("idempotency-key", "holiday")
+    expect keyed.put(path, with_holiday).status() == 200
+    expect keyed.put(path, with_holiday).status() == 200
+    expect put_if(tag, path, with_holiday).status() == 412
+    expect put_if(tag, path, nine_to_five("13")).status() == 400
+  })
+}
+
 test "nothing matches a calendar that isn't there, but the empty list of targets is there" {
   with_example(() => {
     for path in ["/offices/auckland", "/customers/tavita"] {

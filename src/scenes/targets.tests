@@ -3,8 +3,9 @@ import server/scenarios { kill, start }
 import ../instants { Instant }
 import ../samples
 import ./helpers {
-  add_auckland, counts_in, desk, hand_off, manager, open, post, put_targets, target, target_list,
-  target_of, with_example, with_server, with_target, with_three_unanswered,
+  add_auckland, change_pago_pagos_hours, counts_in, desk, hand_off, manager, open, post,
+  put_targets, target, target_list, target_of, with_example, with_server, with_target,
+  with_three_unanswered,
 }
 
 with scenarios
@@ -96,6 +97,20 @@ test "the customer's clock runs while the office is closed, if they have a calen
 
     expect target_of("sina") == "first_reply customer 90 420 2026-11-20T22:30:00Z missed apia"
     expect target_of("tavita") == "first_reply office 90 10 2026-11-22T21:30:00Z met null"
+  })
+}
+
+test "a wait at a retired office only misses its target on the customer's clock" {
+  with_target(() => {
+    change_pago_pagos_hours([("2026-11-23", "\{}")])
+    expect open("2", "pago-pago", "2026-11-23T09:00:00-11:00").status() == 201
+    expect post("2", "reply", "2026-11-23T11:00:00-11:00").status() == 201
+    expect desk().get("/requests/2").int_at("waits.0.office_working_minutes") == 0
+    expect target_of("2") == "first_reply office 90 0 null met null"
+
+    expect put_targets([target(clock: "customer")]).status() == 200
+    expect desk().get("/requests/2").int_at("waits.0.office_working_minutes") == 0
+    expect target_of("2") == "first_reply customer 90 120 2026-11-23T21:30:00Z missed pago-pago"
   })
 }
 

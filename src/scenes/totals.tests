@@ -1,7 +1,8 @@
 // The report of response totals.
 import server/scenarios
 import ./helpers {
-  add_auckland, close_example, desk, manager, open, post, with_example, with_offices,
+  add_auckland, close_example, desk, fields_at, hand_off, manager, open, post, with_example,
+  with_offices, with_target,
 }
 
 with scenarios
@@ -52,5 +53,28 @@ test "a closing on the edge between two periods belongs to the later one" {
     late = manager().get("/reports/totals?from={edge}")
     expect late.int_at("offices.0.still_waiting") == 0
     expect late.int_at("offices.0.closed_unanswered") == 1
+  })
+}
+
+test "a period's seconds are dropped, at either end" {
+  (bound, expected) = each(("until", "pago-pago 975 0 1"), ("from", "pago-pago 0 1 0"))
+  with_target(() => {
+    totals = manager().get("/reports/totals?{bound}=2026-11-20T20:45:59Z")
+    fields = ["office", "held.minutes", "responses", "still_waiting"]
+    expect fields_at(totals, "offices.1", fields) == expected
+  })
+}
+
+test "handing on a closed request makes the minutes since its closing the customer's" {
+  with_target(() => {
+    expect post("1", "closing", "2026-11-20T09:45:00-11:00").status() == 201
+    expect manager().get("/reports/totals").int_at("with_customer_minutes") == 0
+
+    expect hand_off("1", "apia", "2026-11-23T09:45:00-11:00").status() == 201
+    shown = desk().get("/requests/1")
+    expect shown.text_at("status") == "closed" and shown.text_at("office") == "apia"
+    expect shown.int_at("minutes") == 5_385
+    expect manager().get("/reports/totals").int_at("with_customer_minutes") == 4_320
+    expect manager().get("/reports/closed-handoffs").int_at("total") == 1  // Apia was open.
   })
 }

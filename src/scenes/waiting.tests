@@ -2,7 +2,7 @@
 import tasks
 import server/scenarios { Reply }
 import ./helpers {
-  add_auckland, change_pago_pagos_hours, desk, hand_off, open, put_targets, refusal, rows_at,
+  add_auckland, change_pago_pagos_hours, desk, hand_off, open, post, put_targets, refusal, rows_at,
   target, target_at, with_target, with_three_unanswered,
 }
 
@@ -54,6 +54,23 @@ test "the waiting list is read by office and in pages" {
     for (field, value) in [("limit", "0"), ("limit", "1001"), ("skip", "-1"), ("until", "soon")] {
       expect desk().get("/waiting?{field}={value}").text_at("field") == field
     }
+  })
+}
+
+test "a reply between two pages makes them skip a customer, unless they're read with `until`" {
+  with_target(() => {
+    for (id, minute) in [("a", "00"), ("b", "10"), ("c", "20"), ("d", "30")] {
+      expect open(id, "pago-pago", "2026-11-23T09:{minute}:00-11:00").status() == 201
+    }
+
+    first = desk().get("/waiting?limit=2")
+    expect first.int_at("total") == 4 and order_of(first) == ["a", "b"]
+    expect post("a", "reply", "2026-11-23T10:00:00-11:00").status() == 201
+
+    shifted = desk().get("/waiting?limit=2&skip=2")
+    expect shifted.int_at("total") == 3 and order_of(shifted) == ["d"]
+    as_it_stood = desk().get("/waiting?limit=2&skip=2&until=2026-11-23T21:00:00Z")
+    expect as_it_stood.int_at("total") == 4 and order_of(as_it_stood) == ["c", "d"]
   })
 }
 
