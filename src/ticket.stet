@@ -63,7 +63,6 @@ pub fn Ticket.record(edit self, event: Event) {
   claim if is_final { @events.last()?.action is some(:closing) }
 
   claim if fails { identical(self, old self) }
-  claim if succeeds { is_permutation(@events, old @events + [event]) }
   claim if succeeds {
     spec position = place_for(old @events, event)
     @events == (old @events)[..position] + [event] + (old @events)[position..]
