@@ -1,18 +1,8 @@
-import ./instants { first_minute, last_minute }
-import ./samples { apia, auckland, history, nine_to_five, pago_pago, read_calendar }
+import ./instants { last_minute }
+import ./samples { all_time, history, never_open, nine_to_five, read_calendar, state_with }
 import ./ticket { Action, Ticket }
 
-fn state_with(tickets: [Ticket]) -> State {
-  var state = State {}
-  state.offices.put("apia", apia())
-  state.offices.put("auckland", auckland())
-  state.offices.put("pago-pago", pago_pago())
-  for number, ticket in tickets { state.tickets.put("{number}", ticket) }
-  state
-}
-
 fn advice(state: State) -> List<Text> {
-  all_time = Period { from: first_minute, until: last_minute }
   Advice.of(state, all_time, samples.minute("2027-03-01T00:00:00Z")).by_office.map(it => {
     "{it.office} {it.weekday.name} {it.hours}: {it.minutes_saved} in {it.waits_shortened}"
   })
@@ -92,7 +82,7 @@ test "an office that is retired or always open gives way to the next" {
 
 test "an office that has never had hours gets no suggestion" {
   var state = state_with([late_on_friday()])
-  state.offices.put("apia", read_calendar(`{"utc_offset":"+13:00","hours":{}}`))
+  state.offices.put("apia", never_open())
   expect advice(state).is_empty()
 }
 

@@ -11,7 +11,7 @@ import ./staffing { Days, WholeHours }
 import ./targets { Target }
 import ./ticket { Event, Ticket }
 import ./state { State }
-import ./samples
+import ./samples { all_time, state_with }
 import ./target_report { Counts, OfficeTargets }
 import ./totals { OfficeTotals, Tally }
 import ./worlds { World, now }
@@ -220,7 +220,7 @@ test "the targets report agrees with looking at each wait, however its period is
     }
   })
 
-  var periods: List<Period> = [world.period(), Period { from: first_minute, until: last_minute }]
+  var periods: List<Period> = [world.period(), all_time]
   for (minute, _, _) in counted {
     periods.push(Period { from: first_minute, until: minute })
     periods.push(Period { from: minute, until: minute + 1 })
@@ -266,7 +266,6 @@ fn random_backlog(seed: u64) -> State {
 test "no report takes long over a backlog of the longest waits" (seed: u64) {
   set_time_limit(120s)
   state = random_backlog(seed)
-  all_time = Period { from: first_minute, until: last_minute }
   tasks.isolated(limits: tasks.Limits { cpu: :total(400ms) }, () => {
     _ = Totals.of(state, all_time, now)
     _ = ClosedHandoffs.of(state, all_time, skip: 0, limit: 1_000)
@@ -276,17 +275,18 @@ test "no report takes long over a backlog of the longest waits" (seed: u64) {
 }
 
 test "a report on an early period needs no memory for the requests that came after it" {
-  var state = State {}
-  state.offices.put("apia", samples.apia())
+  var state = state_with([])
   for number in 0..20_000 {
     state.tickets.put("{number.zero_pad(100)}", Ticket("sina", "apia", Instant.start_of(origin)))
   }
 
   earlier = Period { from: first_minute, until: origin }
+  offices = state.offices.all().keys()
   tasks.isolated(limits: tasks.Limits { memory: 1 << 20 }, () => {
-    expect Totals.of(state, earlier, now).offices == [OfficeTotals { office: "apia" }]
+    expect Totals.of(state, earlier, now).offices == offices.map(office => OfficeTotals { office })
     expect ClosedHandoffs.of(state, earlier, skip: 0, limit: 1).total == 0
     expect Advice.of(state, earlier, now).best is none
-    expect TargetReport.of(state, earlier, now).offices == [OfficeTargets { office: "apia" }]
+    expect TargetReport.of(state, earlier, now).offices
+      == offices.map(office => OfficeTargets { office })
   })
 }

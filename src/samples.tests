@@ -1,12 +1,16 @@
-// Calendars, times and tickets that the tests share.
+// Times, calendars, tickets and stored data that the tests share.
 import json
 import ./calendar { Calendar }
-import ./instants { Instant, Minute }
+import ./instants { Instant, Minute, first_minute, last_minute }
+import ./period { Period }
+import ./state { State }
 import ./ticket { Action, Event, Ticket }
 
 pub fn instant(text: Str) -> Instant { Instant.read(text) else panic("not a time") }
 
 pub fn minute(text: Str) -> Minute { instant(text).minute() }
+
+pub const all_time = Period { from: first_minute, until: last_minute }
 
 // The JSON of a calendar that's open from nine to five, Monday to Friday. `more` is further fields,
 // each followed by a comma.
@@ -30,12 +34,37 @@ pub const auckland_winter =
 
 pub fn auckland() -> Calendar { read_calendar(nine_to_five("+13:00", auckland_winter)) }
 
-// A ticket of Sina's.
-pub fn history(office: Str, opened_at: Str, events: [(Str, Action)]) -> Ticket {
-  var ticket = Ticket("sina", office, instant(opened_at))
+// It first opens on Wednesday 2028-02-23, which is 366 days after Monday 2027-02-22.
+pub fn suva() -> Calendar {
+  read_calendar(
+    `{"utc_offset":"+12:00","hours":{},"hours_changes":[{"from":"2028-02-23","hours":{"wednesday":["09:00-17:00"]}}]}`
+  )
+}
+
+pub fn never_open() -> Calendar { read_calendar(`{"utc_offset":"+13:00","hours":{}}`) }
+
+// A ticket that was opened at `office`, and then had these events posted to it in turn.
+pub fn history(
+  office: Str,
+  opened_at: Str,
+  events: [(Str, Action)],
+  customer: Str = "sina",
+) -> Ticket {
+  var ticket = Ticket(customer, office, instant(opened_at))
   for (at, action) in events {
     ticket.record(Event { at: instant(at), action }) catch _ { panic("an event was refused") }
   }
 
   ticket
+}
+
+// The four offices above, and these tickets under the ids "1", "2" and so on.
+pub fn state_with(tickets: [Ticket]) -> State {
+  var state = State {}
+  state.offices.put("apia", apia())
+  state.offices.put("auckland", auckland())
+  state.offices.put("pago-pago", pago_pago())
+  state.offices.put("suva", suva())
+  for index, ticket in tickets { state.tickets.put("{index + 1}", ticket) }
+  state
 }

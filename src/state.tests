@@ -1,30 +1,15 @@
 // These break each rule in `State.rules` on purpose, which no route does.
 import ./access { desk_role }
-import ./local_time { UtcOffset, Week }
-import ./samples { instant }
+import ./samples { history, instant, never_open, state_with }
 import ./targets { Target }
-import ./ticket { Action, Event }
+import ./ticket { Action }
 
-fn never_open() -> Calendar {
-  Calendar { utc_offset: UtcOffset { minutes: 0 }, hours: Week {} }
-}
-
-fn ticket_with(customer: Str, office: Str, actions: [Action]) -> Ticket {
-  at = instant("2027-02-22T09:00:00Z")
-  var ticket = Ticket(customer, office, at)
-  for action in actions {
-    ticket.record(Event { at, action }) catch _ { panic("it was refused") }
-  }
-
-  ticket
-}
+// Every ticket here is opened at this instant, and has all of its events then too.
+const nine = "2027-02-22T09:00:00Z"
 
 // Returns whether the rules let someone with this role make the edit.
 fn is_allowed(role: Int, make_edit: fn(edit State)) -> Bool {
-  var before = State {}
-  before.offices.put("apia", never_open())
-  before.offices.put("pago-pago", never_open())
-  before.tickets.put("1", ticket_with("sina", "apia", [:reply, :closing]))
+  before = state_with([history("apia", nine, [(nine, :reply), (nine, :closing)])])
   var after = copy before, tx = saved_state.fake_tx("someone", Moment.epoch(), role)
   make_edit(edit after)
   saved_state.run_rules(before, after, edit tx)
@@ -32,8 +17,8 @@ fn is_allowed(role: Int, make_edit: fn(edit State)) -> Bool {
 }
 
 test "only a manager changes a calendar" {
-  expect is_allowed(manager_role, state => state.offices.put("auckland", never_open()))
-  expect not is_allowed(desk_role, state => state.offices.put("auckland", never_open()))
+  expect is_allowed(manager_role, state => state.offices.put("nadi", never_open()))
+  expect not is_allowed(desk_role, state => state.offices.put("nadi", never_open()))
   expect not is_allowed(desk_role, state => state.customers.put("sina", never_open()))
 }
 
@@ -48,13 +33,13 @@ test "an office is never removed" {
   expect not is_allowed(manager_role, state => state.offices.remove("apia"))
 }
 
-fn add_offices(edit state: State, count: Int) {
-  for number in 0..count { state.offices.put("{number}", never_open()) }
+fn add_offices(edit state: State, total: Int) {
+  for number in state.offices.size()..total { state.offices.put("{number}", never_open()) }
 }
 
 test "there are at most 1,000 offices" {
-  expect is_allowed(manager_role, state => add_offices(edit state, 998))
-  expect not is_allowed(manager_role, state => add_offices(edit state, 999))
+  expect is_allowed(manager_role, state => add_offices(edit state, total: 1_000))
+  expect not is_allowed(manager_role, state => add_offices(edit state, total: 1_001))
 }
 
 fn may_save(id: Str, ticket: Ticket) -> Bool {
@@ -62,16 +47,18 @@ fn may_save(id: Str, ticket: Ticket) -> Bool {
 }
 
 test "only an office with a calendar holds a request" {
-  expect may_save("2", ticket_with("sina", "apia", [:handoff("apia")]))
-  expect not may_save("2", ticket_with("sina", "suva", []))
-  expect not may_save("2", ticket_with("sina", "apia", [:handoff("suva")]))
+  expect may_save("2", history("apia", nine, [(nine, :handoff("apia"))]))
+  expect not may_save("2", history("nadi", nine, []))
+  expect not may_save("2", history("apia", nine, [(nine, :handoff("nadi"))]))
 }
 
 test "what was posted is never removed or rewritten" {
-  expect may_save("1", ticket_with("sina", "apia", [:reply, :acknowledgment, :closing]))
-  expect not may_save("1", ticket_with("sina", "apia", [:reply]))
-  expect not may_save("1", ticket_with("sina", "apia", [:closing, :reopening, :reply]))
-  expect not may_save("1", ticket_with("tavita", "apia", [:reply, :closing]))
-  expect not may_save("1", ticket_with("sina", "pago-pago", [:reply, :closing]))
+  reply = (nine, Action.reply)
+  closing = (nine, Action.closing)
+  expect may_save("1", history("apia", nine, [reply, (nine, :acknowledgment), closing]))
+  expect not may_save("1", history("apia", nine, [reply]))
+  expect not may_save("1", history("apia", nine, [closing, (nine, :reopening), reply]))
+  expect not may_save("1", history("apia", nine, [reply, closing], customer: "tavita"))
+  expect not may_save("1", history("pago-pago", nine, [reply, closing]))
   expect not is_allowed(manager_role, state => state.tickets.remove("1"))
 }

@@ -2,14 +2,14 @@
 import ./model { ModelWait, origin }
 import ./worlds { World, now }
 
-fn at(minute: Int) -> Instant { Instant.start_of(origin + minute) }
+fn start_of(minute: Int) -> Instant { Instant.start_of(origin + minute) }
 
 fn World.leg(self, office: Str, from: Int, until: Int) -> LegJson {
   ticks = @offices[office][from..until]
   LegJson {
     office,
-    from: at(from),
-    until: at(until),
+    from: start_of(from),
+    until: start_of(until),
     working_minutes: ticks.count(tick => tick.is_open),
     closed_minutes: ticks.count(tick => not tick.is_open),
   }
@@ -22,8 +22,8 @@ fn World.wait(self, wait: ModelWait) -> WaitJson {
   })
 
   WaitJson {
-    from: at(wait.from),
-    until: at(wait.until()),
+    from: start_of(wait.from),
+    until: start_of(wait.until()),
     ending: match wait.ended_by {
       some(:reply) => :answered
       some(_) => :closed_unanswered
@@ -56,6 +56,6 @@ test "a request's view agrees with living through it a minute at a time" (seed: 
 
 test "an event is shown as it was posted" {
   kind = each(Kind.all)
-  sent = EventJson { at: at(0), kind, to: if kind is :handoff { "apia" } else { none } }
+  sent = EventJson { at: start_of(0), kind, to: if kind is :handoff { "apia" } else { none } }
   expect EventJson.of(sent.event()) == sent
 }

@@ -1,7 +1,7 @@
 import tasks
 import ./instants { first_minute, last_minute }
 import ./model { Story, origin }
-import ./samples { apia, history, minute, pago_pago }
+import ./samples { history, minute, state_with }
 import ./totals { Totals }
 import ./worlds { World }
 
@@ -50,20 +50,13 @@ test "the waiting list agrees with living through each request, and with the tot
   }
 }
 
-fn state_with(ticket: Ticket) -> State {
-  var state = State {}
-  state.offices.put("apia", apia())
-  state.offices.put("pago-pago", pago_pago())
-  state.tickets.put("1", ticket)
-  state
-}
-
 test "events from a clock that's a little ahead count, unless they're from `until` on" {
-  state = state_with(history("apia", "2027-02-22T09:00:00Z", [
+  ticket = history("apia", "2027-02-22T09:00:00Z", [
     ("2027-02-22T10:02:00Z", :handoff("pago-pago")),
     ("2027-02-22T10:04:00Z", :reply),
-  ]))
+  ])
 
+  state = state_with([ticket])
   now = minute("2027-02-22T10:00:00Z")
   (ahead, expected) = each((0, "apia 60"), (2, "apia 60"), (4, "pago-pago 62"), (5, ""))
   listed = WaitingList.of(state, none, now + ahead, now, skip: 0, limit: 9).waiting
@@ -72,15 +65,14 @@ test "events from a clock that's a little ahead count, unless they're from `unti
 
 test "rows that tie are in the order of their ids" {
   ticket = history("apia", "2027-02-22T09:00:30Z", [])
-  var state = state_with(ticket)
-  state.tickets.put("2", history("apia", "2027-02-22T09:00:00Z", []))
+  var state = state_with([ticket, history("apia", "2027-02-22T09:00:00Z", [])])
   state.tickets.put("10", ticket)
   listed = WaitingList.of(state, none, last_minute, worlds.now, skip: 0, limit: 9).waiting
   expect listed.map(row => row.request) == ["1", "10", "2"]
 }
 
 test "closed requests cost the waiting list no time and no memory" {
-  var state = state_with(history("apia", "2027-02-22T09:00:00Z", []))
+  var state = state_with([history("apia", "2027-02-22T09:00:00Z", [])])
   closed = history("apia", "2027-02-22T09:00:00Z", [("2027-02-22T10:00:00Z", :closing)])
   for number in 0..20_000 { state.tickets.put("{number.zero_pad(100)}", closed) }
 
