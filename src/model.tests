@@ -1,18 +1,18 @@
-// A slow model of the reports, which looks at one minute at a time, and random worlds to try them
-// on. It uses the program's records, and none of its rules.
-import random
+// A slow model of the reports, which looks at one minute at a time. It uses the program's records,
+// and none of its rules. worlds.tests makes the random worlds that the two are compared on.
 import time
-import ./calendar { Calendar, HoursChange, OffsetChange }
+import ./calendar { Calendar }
 import ./instants { Instant }
-import ./local_time { Shift, UtcOffset, Week }
-import ./targets { Target }
+import ./promise { TargetJson }
+import ./state { State }
 import ./ticket { Action }
 
 // A world's minutes are counted from 2027-02-12 00:00 UTC, a Friday. It lasts long enough for one
 // wait to meet the same weekly hour three times.
 pub const origin = 30_039_840
-const world_days = 16
+pub const world_days = 16
 pub const world_minutes = world_days * 1440
+pub const now = origin + world_minutes
 pub const office_ids: List<Text> = ["apia", "auckland", "pago-pago"]
 
 // What a calendar says of one minute. It has no hour of the week on a holiday.
@@ -20,13 +20,13 @@ pub data Tick { is_open: Bool, week_hour: Int? }
 
 // The moment at which UTC shows what the calendar's clock does.
 pub fn on_clock(calendar: Calendar, minute: Int) -> Moment {
-  now = Moment.from_seconds((origin + minute) * 60)
+  moment = Moment.from_seconds((origin + minute) * 60)
   var offset = calendar.utc_offset.minutes
   for change in calendar.offset_changes {
-    if change.at.micros <= now.micros() { offset = change.utc_offset.minutes }
+    if change.at.micros <= moment.micros() { offset = change.utc_offset.minutes }
   }
 
-  now + 1m * offset
+  moment + 1m * offset
 }
 
 pub fn tick(calendar: Calendar, minute: Int) -> Tick {
@@ -206,115 +206,63 @@ pub fn answered_with(
   minute
 }
 
-// Most times are on a coarse grid, so that they often meet each other and the ends of shifts.
-pub fn random_minute(edit rng: random.Rng, below: Int) -> Int {
-  minute = rng.below(below)
-  if rng.below(4) == 0 { minute } else { minute / 180 * 180 }
+// The same calendars and requests, for the program and for the  The report is about the
+// minutes from `from` up to `until`.
+pub data World {
+  state: State = State {},
+  offices: Map<Text, List<Tick>> = Map(),
+  customers: Map<Text, List<Tick>> = Map(),
+  stories: List<Story> = [],
+  lives: List<Life> = [],
+  from: Int = 0,
+  until: Int = world_minutes,
 }
 
-fn random_shifts(edit rng: random.Rng) -> List<Shift> {
-  List.filled_by(rng.below(3), _ => {
-    opens = random_minute(edit rng, 1440)
-    Shift { opens, closes: 1440 - random_minute(edit rng, 1440 - opens) }
-  })
-}
+// Goes through a wait a minute at a time, and then on for 366 days at its last office.
+pub fn World.target(self, wait: ModelWait) -> TargetJson? {
+  next_minute = (origin + wait.from + 1) * 60_000_000
+  entry = try @state.targets.filter(it => it.from.micros < next_minute).last()
+  minutes = if wait.is_first { entry.first_reply } else { entry.next_reply }
+  by_customer = entry.clock is :customer and @customers.has(wait.customer)
 
-// One week in three has hours on few days or none, so that an office can stay closed for long.
-fn random_week(edit rng: random.Rng) -> Week {
-  is_quiet = rng.below(3) == 0
-  days = List.filled_by(7, _ => {
-    if is_quiet and rng.below(5) > 0 { List<Shift>() } else { random_shifts(edit rng) }
-  })
-
-  Week {
-    monday: days[0],
-    tuesday: days[1],
-    wednesday: days[2],
-    thursday: days[3],
-    friday: days[4],
-    saturday: days[5],
-    sunday: days[6],
+  // The holder of each used minute.
+  var used = List<Text>(), due: Int? = none
+  for index, holder in wait.holders {
+    ticks = if by_customer { @customers[wait.customer][..] } else { @offices[holder][..] }
+    if not ticks[wait.from + index].is_open { continue }
+    if used.size == minutes { due = wait.from + index }
+    used.push(holder)
   }
-}
 
-fn random_offset(edit rng: random.Rng) -> UtcOffset {
-  UtcOffset { minutes: [-660, -570, 0, 720, 765, 780, 840][rng.below(7)] }
-}
-
-// Each kind of change comes at most once in this many days, which keeps the changes in order.
-const days_per_change = 4
-
-pub fn random_calendar(edit rng: random.Rng) -> Calendar {
-  var calendar = Calendar { utc_offset: random_offset(edit rng), hours: random_week(edit rng) }
-  for day in 0..world_days by days_per_change {
-    if rng.below(2) == 0 {
-      at = Instant.start_of(origin + day * 1440 + random_minute(edit rng, days_per_change * 1440))
-      calendar.offset_changes.push(OffsetChange { at, utc_offset: random_offset(edit rng) })
+  var missed_by: Text? = none, most = 0
+  if used.size > minutes {
+    for (_, office) in wait.turns {
+      held = used[..minutes].count(holder => holder == office)
+      if held > most { (missed_by, most) = (office, held) }
+    }
+  } else {
+    last_office = wait.turns[wait.turns.size - 1].1
+    calendar = if by_customer {
+      @state.customers.get(wait.customer)
+    } else {
+      @state.offices.get(last_office)
     }
 
-    if rng.below(3) == 0 {
-      from = random_date(edit rng, day)
-      calendar.hours_changes.push(HoursChange { from, hours: random_week(edit rng) })
-    }
-
-    if rng.below(2) == 0 { calendar.holidays.add(random_date(edit rng, day)) }
+    due = look_ahead(calendar else panic("it's stored"), wait.until(), minutes - used.size)
   }
 
-  calendar
-}
-
-fn random_date(edit rng: random.Rng, first_day: Int) -> time.Date {
-  time.Date.from_day_number(origin / 1440 + first_day + rng.below(days_per_change))
-}
-
-// Most targets are short enough to be missed, and some outlast the world.
-pub fn random_targets(edit rng: random.Rng) -> List<Target> {
-  var targets = List<Target>()
-  for day in 0..world_days by days_per_change {
-    if rng.below(4) == 0 { continue }
-    minute = origin + day * 1440 + random_minute(edit rng, 1440)
-    targets.push(Target {
-      from: Instant { micros: (minute * 60 + rng.below(2) * 59) * 1_000_000 },
-      clock: if rng.below(2) == 0 { :office } else { :customer },
-      first_reply: random_length(edit rng),
-      next_reply: random_length(edit rng),
-    })
+  TargetJson {
+    kind: if wait.is_first { :first_reply } else { :next_reply },
+    clock: if by_customer { :customer } else { :office },
+    minutes,
+    used_minutes: used.size,
+    due_at: due.map(minute => Instant.start_of(origin + minute)),
+    outcome: match wait.ended_by {
+      _ if used.size > minutes => :missed
+      some(:reply) => :met
+      some(_) => :closed
+      none => :running
+    },
+    missed_by,
   }
-
-  targets
-}
-
-fn random_length(edit rng: random.Rng) -> Int {
-  max(1, random_minute(edit rng, [400, 400, 2_000, 100_000][rng.below(4)]))
-}
-
-pub fn random_action(edit rng: random.Rng) -> Action {
-  match rng.below(10) {
-    0 | 1 => :customer_message
-    2 | 3 => :reply
-    4 => :acknowledgment
-    5 => :closing
-    6 => :reopening
-    else => :handoff(office_ids[rng.below(3)])
-  }
-}
-
-// A story's events fall within half a day, four days or the whole world. One in four is at the same
-// instant as the one that was posted before it.
-pub fn random_story(edit rng: random.Rng) -> Story {
-  length = [720, 4 * 1440, world_minutes - 1440][rng.below(3)]
-  opened = random_minute(edit rng, world_minutes - length)
-  var events = List.filled_by(rng.below(12), _ => {
-    action = random_action(edit rng)
-    Post { minute: opened + random_minute(edit rng, length), second: rng.below(2) * 59, action }
-  })
-
-  for index in 1..events.size {
-    if rng.below(4) == 0 {
-      events[index] = Post { ..events[index - 1], action: events[index].action }
-    }
-  }
-
-  customer = if rng.below(4) == 0 { "tavita" } else { "sina" }
-  Story { customer, office: office_ids[rng.below(3)], opened, events }
 }

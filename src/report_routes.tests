@@ -4,17 +4,15 @@ import tasks
 import time
 import ./handoffs { ClosedHandoff }
 import ./local_time { Shift, Weekday }
-import ./model { ModelHandoff, ModelWait, Post, Story, office_ids, origin }
+import ./model { ModelHandoff, ModelWait, World, now, office_ids, origin }
 import ./opening_hour { Suggestion }
 import ./promise { ReplyKind }
 import ./staffing { Days, WholeHours }
-import ./targets { Target }
-import ./ticket { Event, Ticket }
-import ./state { State }
+import ./ticket { Ticket }
 import ./samples { all_time, state_with }
 import ./target_report { Counts, OfficeTargets }
 import ./totals { OfficeTotals, Tally }
-import ./worlds { World, now }
+import ./worlds { random_world }
 
 fn World.period(self) -> Period { Period { from: origin + @from, until: origin + @until } }
 
@@ -63,7 +61,7 @@ fn World.totals_for(self, office: Str) -> OfficeTotals {
 }
 
 test "the totals agree with counting each minute" (seed: u64) {
-  world = World.random(seed)
+  world = random_world(seed)
   totals = Totals.of(world.state, world.period(), now)
   expect totals.offices == office_ids.map(office => world.totals_for(office))
   expect totals.with_customer_minutes
@@ -89,7 +87,7 @@ fn World.describe(self, request: Int, handoff: ModelHandoff) -> ClosedHandoff {
 }
 
 test "the closed handoffs agree with looking at each handoff" (seed: u64) {
-  world = World.random(seed)
+  world = random_world(seed)
   var expected = List<ClosedHandoff>()
   for request, life in world.lives {
     for handoff in life.handoffs {
@@ -145,7 +143,7 @@ fn advice_among(hours: [Suggestion]) -> Advice {
 
 test "the opening hour agrees with trying every allowed hour at every office" (seed: u64) {
   set_time_limit(120s)
-  world = World.random(seed)
+  world = random_world(seed)
   tried = world.hours_to_add()
   expect Advice.of(world.state, world.period(), now)
     == advice_among(tried.filter(it => it.minutes_saved > 0))
@@ -173,32 +171,14 @@ test "the opening hour agrees with trying every allowed hour at every office" (s
   }
 }
 
-// Hands the request to any office and straight back, at the start, the end or the middle of one of
-// its waits or turns. A story's own events are at second 0 or 59, so none comes between the two.
-fn Story.with_round_trip(self, edit rng: random.Rng) -> Story {
-  minutes = [@opened] + @events.map(post => post.minute)
-  minute = max(@opened, minutes[rng.below(minutes.size)] - rng.below(2) * rng.below(600))
-  (out, back) = [(0, 0), (0, 58), (59, 59)][rng.below(3)]
-  latest = @events
-    .sorted_by(post => (post.minute, post.second))
-    .last_where(post => post.action is :handoff(_) and (post.minute, post.second) <= (minute, out))
-  holder = if latest?.action is some(:handoff(to)) { to } else { @office }
-  trip = [
-    Post { minute, second: out, action: :handoff(office_ids[rng.below(3)]) },
-    Post { minute, second: back, action: :handoff(holder) },
-  ]
-
-  Story { ..self, events: @events + trip }
-}
-
 test "a handoff that's handed straight back within its minute changes no advice" (seed: u64) {
-  world = World.random(seed)
+  world = random_world(seed)
   var rng = random.new(seed), state = copy world.state
   for staffing in [Staffing {}, Staffing { days: Days.read(Weekday.all[rng.below(7)].name) }] {
     expected = Advice.of(world.state, world.period(), now, staffing)
     for _ in 0..3 {
       for number, story in world.stories {
-        state.tickets.put("{number}", worlds.ticket_of(story.with_round_trip(edit rng)))
+        state.tickets.put("{number}", worlds.ticket_of(worlds.with_round_trip(story, edit rng)))
       }
 
       expect Advice.of(state, world.period(), now, staffing) == expected
@@ -208,7 +188,7 @@ test "a handoff that's handed straight back within its minute changes no advice"
 
 test "the targets report agrees with looking at each wait, however its period is cut" (seed: u64) {
   set_time_limit(120s)
-  world = World.random(seed)
+  world = random_world(seed)
 
   // The minute that each wait counts in, its office and its target.
   counted = world.waits().filter_map(wait => {
@@ -242,30 +222,9 @@ test "the targets report agrees with looking at each wait, however its period is
   }
 }
 
-// Requests that were opened in 2000, passed between the offices, and answered in 2027.
-fn random_backlog(seed: u64) -> State {
-  var rng = random.new(seed), state = State {}
-  for id in office_ids { state.offices.put(id, model.random_calendar(edit rng)) }
-  for number in 0..4 {
-    opened = first_minute + rng.below(365 * 1440)
-    var ticket = Ticket("sina", office_ids[rng.below(3)], Instant.start_of(opened))
-    for _ in 0..rng.below(4) {
-      at = Instant.start_of(opened + rng.below(origin - opened))
-      ticket.record(Event { at, action: :handoff(office_ids[rng.below(3)]) })
-    }
-
-    ticket.record(Event { at: Instant.start_of(now - 1), action: :reply })
-    state.tickets.put("{number}", ticket)
-  }
-
-  from = Instant.start_of(first_minute)
-  state.targets = [Target { from, clock: :office, first_reply: 100_000, next_reply: 100_000 }]
-  state
-}
-
 test "no report takes long over a backlog of the longest waits" (seed: u64) {
   set_time_limit(120s)
-  state = random_backlog(seed)
+  state = worlds.random_backlog(seed)
   tasks.isolated(limits: tasks.Limits { cpu: :total(400ms) }, () => {
     _ = Totals.of(state, all_time, now)
     _ = ClosedHandoffs.of(state, all_time, skip: 0, limit: 1_000)

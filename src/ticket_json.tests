@@ -1,6 +1,6 @@
 // Compares the view of a request with the model in model.tests, on random worlds.
-import ./model { ModelWait, origin }
-import ./worlds { World, now }
+import ./model { ModelWait, World, now, origin }
+import ./worlds { random_world }
 
 fn start_of(minute: Int) -> Instant { Instant.start_of(origin + minute) }
 
@@ -39,7 +39,7 @@ fn World.wait(self, wait: ModelWait) -> WaitJson {
 }
 
 test "a request's view agrees with living through it a minute at a time" (seed: u64) {
-  world = World.random(seed)
+  world = random_world(seed)
   for number, life in world.lives {
     ticket = world.state.tickets.get("{number}") else panic("each life has its ticket")
     shown = TicketJson.of(world.state, "{number}", ticket, now)

@@ -59,12 +59,12 @@ test "crowded events give the model's waits, whatever order they're posted in" (
       Post {
         minute: opened + rng.below(2),
         second: rng.below(2),
-        action: model.random_action(edit rng),
+        action: worlds.random_action(edit rng),
       }
     })
 
     story = Story { customer: "sina", office: "apia", opened, events }
-    found = waits(worlds.ticket_of(story), worlds.now).map(wait => {
+    found = waits(worlds.ticket_of(story), model.now).map(wait => {
       (wait.legs.map(leg => (leg.from - origin, leg.standing.office)), wait.legs.last()?.ended_by)
     })
 

@@ -1,9 +1,9 @@
 import tasks
 import ./instants { first_minute, last_minute }
-import ./model { Story, origin }
+import ./model { Story, World, origin }
 import ./samples { history, minute, state_with }
 import ./totals { Totals }
-import ./worlds { World }
+import ./worlds { random_world }
 
 // Lives through each story again, without the events from `until` on.
 fn World.waiting_at(self, until: Int) -> List<WaitingRow> {
@@ -31,19 +31,19 @@ fn World.waiting_at(self, until: Int) -> List<WaitingRow> {
 
 test "the waiting list agrees with living through each request, and with the totals" (seed: u64) {
   set_time_limit(120s)
-  world = World.random(seed)
+  world = random_world(seed)
   an_events_minute = world.stories[0].events.first()?.minute else world.stories[0].opened
   for after in [world.until, an_events_minute, an_events_minute + 1, last_minute - origin] {
     (until, expected) = (origin + after, world.waiting_at(after))
-    expect WaitingList.of(world.state, none, until, worlds.now, skip: 0, limit: 9)
+    expect WaitingList.of(world.state, none, until, model.now, skip: 0, limit: 9)
       == WaitingList { total: expected.size, waiting: expected }
-    expect WaitingList.of(world.state, none, until, worlds.now, skip: 1, limit: 2) == WaitingList {
+    expect WaitingList.of(world.state, none, until, model.now, skip: 1, limit: 2) == WaitingList {
       total: expected.size,
       waiting: expected[min(1, expected.size)..].first_items(2),
     }
 
-    for totals in Totals.of(world.state, Period { from: first_minute, until }, worlds.now).offices {
-      own = WaitingList.of(world.state, totals.office, until, worlds.now, skip: 0, limit: 9)
+    for totals in Totals.of(world.state, Period { from: first_minute, until }, model.now).offices {
+      own = WaitingList.of(world.state, totals.office, until, model.now, skip: 0, limit: 9)
       expect own.waiting == expected.filter(row => row.office == totals.office)
       expect own.total == totals.still_waiting
     }
@@ -67,7 +67,7 @@ test "rows that tie are in the order of their ids" {
   ticket = history("apia", "2027-02-22T09:00:30Z", [])
   var state = state_with([ticket, history("apia", "2027-02-22T09:00:00Z", [])])
   state.tickets.put("10", ticket)
-  listed = WaitingList.of(state, none, last_minute, worlds.now, skip: 0, limit: 9).waiting
+  listed = WaitingList.of(state, none, last_minute, model.now, skip: 0, limit: 9).waiting
   expect listed.map(row => row.request) == ["1", "10", "2"]
 }
 
@@ -79,7 +79,7 @@ test "closed requests cost the waiting list no time and no memory" {
   // Just reading each of them 1,000 times would take several times as long.
   tasks.isolated(limits: tasks.Limits { cpu: :total(200ms), memory: 1 << 20 }, () => {
     for _ in 0..1_000 {
-      expect WaitingList.of(state, none, last_minute, worlds.now, skip: 0, limit: 9).total == 1
+      expect WaitingList.of(state, none, last_minute, model.now, skip: 0, limit: 9).total == 1
     }
   })
 }
