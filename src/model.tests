@@ -1,11 +1,21 @@
-// A slow model of the reports, which looks at one minute at a time. It uses the program's records,
-// and none of its rules. worlds.tests makes the random worlds that the two are compared on.
+// A slow model of the program, which looks at one minute at a time. It uses the program's records,
+// and none of its rules. It begins with calendars and a request's life, and then has each answer
+// that a `World` should get. worlds.tests makes random worlds, and each module's own tests compare
+// the two.
 import time
 import ./calendar { Calendar }
+import ./handoffs { ClosedHandoff }
 import ./instants { Instant }
-import ./promise { TargetJson }
+import ./local_time { Shift, Weekday }
+import ./opening_hour { Advice, Suggestion }
+import ./period { Period }
+import ./promise { ReplyKind, TargetJson }
 import ./state { State }
+import ./target_report { Counts, OfficeTargets }
 import ./ticket { Action }
+import ./ticket_json { LegJson, WaitJson }
+import ./totals { OfficeTotals, Tally }
+import ./waiting { WaitingRow }
 
 // A world's minutes are counted from 2027-02-12 00:00 UTC, a Friday. It lasts long enough for one
 // wait to meet the same weekly hour three times.
@@ -15,11 +25,13 @@ pub const world_minutes = world_days * 1440
 pub const now = origin + world_minutes
 pub const office_ids: List<Text> = ["apia", "auckland", "pago-pago"]
 
+pub fn start_of(minute: Int) -> Instant { Instant.start_of(origin + minute) }
+
 // What a calendar says of one minute. It has no hour of the week on a holiday.
 pub data Tick { is_open: Bool, week_hour: Int? }
 
 // The moment at which UTC shows what the calendar's clock does.
-pub fn on_clock(calendar: Calendar, minute: Int) -> Moment {
+fn on_clock(calendar: Calendar, minute: Int) -> Moment {
   moment = Moment.from_seconds((origin + minute) * 60)
   var offset = calendar.utc_offset.minutes
   for change in calendar.offset_changes {
@@ -53,7 +65,7 @@ pub fn ticks(calendar: Calendar) -> List<Tick> {
 }
 
 // No calendar changes after the world's end, so one that's closed for over a week then stays so.
-pub fn next_opening(calendar: Calendar, from: Int) -> Int? {
+fn next_opening(calendar: Calendar, from: Int) -> Int? {
   for minute in from..world_minutes + 9 * 1440 {
     if tick(calendar, minute).is_open { return minute }
   }
@@ -62,7 +74,7 @@ pub fn next_opening(calendar: Calendar, from: Int) -> Int? {
 }
 
 // The working minute that comes after `work` others, if that's under 366 days away.
-pub fn look_ahead(calendar: Calendar, from: Int, work: Int) -> Int? {
+fn look_ahead(calendar: Calendar, from: Int, work: Int) -> Int? {
   var worked = 0
   for minute in from..from + 366 * 1440 {
     if not tick(calendar, minute).is_open { continue }
@@ -75,7 +87,7 @@ pub fn look_ahead(calendar: Calendar, from: Int, work: Int) -> Int? {
 
 // The hours of the week that an office could add, going by a week that's after all of its changes
 // and holidays. There are none if it never opens then.
-pub fn hours_to_add(calendar: Calendar) -> Set<Int> {
+fn hours_to_add(calendar: Calendar) -> Set<Int> {
   week = List.filled_by(7 * 1440, minute => tick(calendar, world_minutes + 2 * 1440 + minute))
   if not week.any(it => it.is_open) { return Set() }
   Set.of(week.filter(it => not it.is_open).filter_map(it => it.week_hour))
@@ -98,6 +110,8 @@ pub data ModelWait {
 }
 
 pub fn ModelWait.until(self) -> Int { @from + @holders.size }
+
+fn ModelWait.last_office(self) -> Str { @turns[@turns.size - 1].1 }
 
 pub data ModelHandoff { minute: Int, from: Text, to: Text, customer_waiting: Bool }
 
@@ -178,6 +192,211 @@ pub fn live(story: Story) -> Life {
   Life { ..life, is_closed }
 }
 
+// The same calendars and requests, for the program and for the model. The report is about the
+// minutes from `from` up to `until`.
+pub data World {
+  state: State = State {},
+  offices: Map<Text, List<Tick>> = Map(),
+  customers: Map<Text, List<Tick>> = Map(),
+  stories: List<Story> = [],
+  lives: List<Life> = [],
+  from: Int = 0,
+  until: Int = world_minutes,
+}
+
+pub fn World.period(self) -> Period { Period { from: origin + @from, until: origin + @until } }
+
+pub fn World.has(self, minute: Int) -> Bool { @from <= minute < @until }
+
+fn World.waits(self) -> List<ModelWait> { @lives.flat_map(life => life.waits) }
+
+// A request's view.
+
+fn World.leg(self, office: Str, from: Int, until: Int) -> LegJson {
+  ticks = @offices[office][from..until]
+  LegJson {
+    office,
+    from: start_of(from),
+    until: start_of(until),
+    working_minutes: ticks.count(tick => tick.is_open),
+    closed_minutes: ticks.count(tick => not tick.is_open),
+  }
+}
+
+pub fn World.wait(self, wait: ModelWait) -> WaitJson {
+  legs = List.filled_by(wait.turns.size, turn => {
+    (arrived, office) = wait.turns[turn]
+    @leg(office, arrived, wait.turns.get(turn + 1)?.0 else wait.until())
+  })
+
+  WaitJson {
+    from: start_of(wait.from),
+    until: start_of(wait.until()),
+    ending: match wait.ended_by {
+      some(:reply) => :answered
+      some(_) => :closed_unanswered
+      none => :still_waiting
+    },
+    minutes: wait.holders.size,
+    office_working_minutes: legs.sum(leg => leg.working_minutes),
+    customer_working_minutes: @customers.get(wait.customer)
+      .map(ticks => { ticks[wait.from..wait.until()].count(tick => tick.is_open) }),
+    legs,
+    target: @target(wait),
+  }
+}
+
+// Goes through a wait a minute at a time, and then on for 366 days at its last office.
+fn World.target(self, wait: ModelWait) -> TargetJson? {
+  next_minute = (origin + wait.from + 1) * 60_000_000
+  entry = try @state.targets.filter(it => it.from.micros < next_minute).last()
+  minutes = if wait.is_first { entry.first_reply } else { entry.next_reply }
+  by_customer = entry.clock is :customer and @customers.has(wait.customer)
+
+  // The holder of each used minute.
+  var used = List<Text>(), due: Int? = none
+  for index, holder in wait.holders {
+    ticks = if by_customer { @customers[wait.customer][..] } else { @offices[holder][..] }
+    if not ticks[wait.from + index].is_open { continue }
+    if used.size == minutes { due = wait.from + index }
+    used.push(holder)
+  }
+
+  var missed_by: Text? = none, most = 0
+  if used.size > minutes {
+    for (_, office) in wait.turns {
+      held = used[..minutes].count(holder => holder == office)
+      if held > most { (missed_by, most) = (office, held) }
+    }
+  } else {
+    calendar = if by_customer {
+      @state.customers.get(wait.customer)
+    } else {
+      @state.offices.get(wait.last_office())
+    }
+
+    due = look_ahead(calendar else panic("it's stored"), wait.until(), minutes - used.size)
+  }
+
+  TargetJson {
+    kind: if wait.is_first { :first_reply } else { :next_reply },
+    clock: if by_customer { :customer } else { :office },
+    minutes,
+    used_minutes: used.size,
+    due_at: due.map(minute => start_of(minute)),
+    outcome: match wait.ended_by {
+      _ if used.size > minutes => :missed
+      some(:reply) => :met
+      some(_) => :closed
+      none => :running
+    },
+    missed_by,
+  }
+}
+
+// The waiting list.
+
+// Lives through each story again, without the events from `until` on.
+pub fn World.waiting_at(self, until: Int) -> List<WaitingRow> {
+  var rows = List<WaitingRow>()
+  for number, story in @stories {
+    if story.opened >= until { continue }
+    life = live(Story { ..story, events: story.events.filter(post => post.minute < until) })
+    var wait = copy life.waits.first_where(it => it.ended_by is none) else continue
+    wait.holders.truncate(until - wait.from)
+    rows.push(WaitingRow {
+      request: "{number}",
+      customer: story.customer,
+      office: wait.last_office(),
+      from: start_of(wait.from),
+      minutes: wait.holders.size,
+      target: @target(wait),
+    })
+  }
+
+  // The sort is stable, so each of these settles the ties of the next.
+  rows.sort_by(row => row.from.micros)
+  rows.sort_by(row => row.target?.due_at?.micros else 0)
+  rows
+}
+
+// The totals.
+
+pub fn World.totals_for(self, office: Str) -> OfficeTotals {
+  var totals = OfficeTotals { office }
+  for wait in @waits() {
+    for index, holder in wait.holders {
+      minute = wait.from + index
+      if holder == office and @has(minute) {
+        @count_minute(edit totals.held, office, wait.customer, minute)
+      }
+
+      if holder == office and minute == @until - 1 { totals.still_waiting += 1 }
+    }
+
+    if wait.last_office() != office or not @has(wait.until()) { continue }
+    if wait.ended_by is some(:closing) { totals.closed_unanswered += 1 }
+    if wait.ended_by is some(:reply) {
+      totals.responses += 1
+      totals.longest_response_minutes = max(totals.longest_response_minutes, wait.holders.size)
+      for index, holder in wait.holders {
+        @count_minute(edit totals.response_time, holder, wait.customer, wait.from + index)
+      }
+    }
+  }
+
+  totals
+}
+
+fn World.count_minute(self, edit tally: Tally, office: Str, customer: Str, minute: Int) {
+  tally.minutes += 1
+  if @offices[office][minute].is_open {
+    tally.working_minutes += 1
+  } else {
+    tally.closed_minutes += 1
+  }
+
+  match @customers.get(customer) {
+    some(ticks) => if ticks[minute].is_open { tally.customer_working_minutes += 1 }
+    none => tally.customer_unknown_minutes += 1
+  }
+}
+
+// The closed handoffs.
+
+pub fn World.closed_handoffs(self) -> List<ClosedHandoff> {
+  var found = List<ClosedHandoff>()
+  for request, life in @lives {
+    for handoff in life.handoffs {
+      if @has(handoff.minute) and not @offices[handoff.to][handoff.minute].is_open {
+        found.push(@describe(request, handoff))
+      }
+    }
+  }
+
+  found.sorted_by(handoff => handoff.at.micros)
+}
+
+fn World.describe(self, request: Int, handoff: ModelHandoff) -> ClosedHandoff {
+  ModelHandoff { minute, from, to, customer_waiting } = handoff
+  calendar = @state.offices.get(to) else panic("every office has a calendar")
+  local = on_clock(calendar, minute)
+  (date, clock) = (time.date(local), time.time_of_day(local))
+  ClosedHandoff {
+    request: "{request}",
+    at: start_of(minute),
+    from,
+    to,
+    customer_waiting,
+    local_time: "{date} {clock.hour.zero_pad(2)}:{clock.minute.zero_pad(2)}",
+    weekday: Weekday.all[date.weekday() - 1],
+    reason: if calendar.holidays.has(date) { :holiday } else { :outside_hours },
+    opens_at: next_opening(calendar, minute).map(it => start_of(it)),
+  }
+}
+
+// The opening hour.
+
 // When the wait would have been answered if `office` had also opened at `hour`. An office that
 // handed it on within the minute that it got it takes no turn.
 pub fn answered_with(
@@ -206,63 +425,59 @@ pub fn answered_with(
   minute
 }
 
-// The same calendars and requests, for the program and for the  The report is about the
-// minutes from `from` up to `until`.
-pub data World {
-  state: State = State {},
-  offices: Map<Text, List<Tick>> = Map(),
-  customers: Map<Text, List<Tick>> = Map(),
-  stories: List<Story> = [],
-  lives: List<Life> = [],
-  from: Int = 0,
-  until: Int = world_minutes,
+// Each hour that an office could add, by the hour of the week and then by office.
+pub fn World.suggestions(self) -> List<Suggestion> {
+  answered = @waits().filter(wait => wait.ended_by is some(:reply) and @has(wait.until()))
+  var tried = List<Suggestion>()
+  for office in office_ids {
+    calendar = @state.offices.get(office) else panic("every office has a calendar")
+    for hour in hours_to_add(calendar) {
+      saved = answered.map(wait => wait.until() - answered_with(@offices, wait, office, hour))
+      tried.push(Suggestion {
+        office,
+        weekday: Weekday.all[hour / 24],
+        hours: Shift { opens: hour % 24 * 60, closes: hour % 24 * 60 + 60 },
+        minutes_saved: saved.sum(),
+        waits_shortened: saved.count(it => it > 0),
+      })
+    }
+  }
+
+  tried.sorted_by(it => (Int(it.weekday), it.hours.opens, it.office[..]))
 }
 
-// Goes through a wait a minute at a time, and then on for 366 days at its last office.
-pub fn World.target(self, wait: ModelWait) -> TargetJson? {
-  next_minute = (origin + wait.from + 1) * 60_000_000
-  entry = try @state.targets.filter(it => it.from.micros < next_minute).last()
-  minutes = if wait.is_first { entry.first_reply } else { entry.next_reply }
-  by_customer = entry.clock is :customer and @customers.has(wait.customer)
-
-  // The holder of each used minute.
-  var used = List<Text>(), due: Int? = none
-  for index, holder in wait.holders {
-    ticks = if by_customer { @customers[wait.customer][..] } else { @offices[holder][..] }
-    if not ticks[wait.from + index].is_open { continue }
-    if used.size == minutes { due = wait.from + index }
-    used.push(holder)
+// Each office's most helpful of these hours. The sort is stable, so ties keep their order.
+pub fn advice_among(hours: [Suggestion]) -> Advice {
+  var by_office = List<Suggestion>()
+  for hour in hours.sorted_by(it => -it.minutes_saved) {
+    if by_office.all(it => it.office != hour.office) { by_office.push(hour) }
   }
 
-  var missed_by: Text? = none, most = 0
-  if used.size > minutes {
-    for (_, office) in wait.turns {
-      held = used[..minutes].count(holder => holder == office)
-      if held > most { (missed_by, most) = (office, held) }
+  Advice { best: by_office.first_where(it => it.minutes_saved > 0), by_office }
+}
+
+// The targets report.
+
+// The minute that a wait counts in, the office that it counts for, and its target.
+pub data Counted { at: Int, office: Text, target: TargetJson }
+
+pub fn World.counted_waits(self) -> List<Counted> {
+  @waits().filter_map(wait => {
+    target = try @target(wait)
+    match target.outcome {
+      :met => Counted { at: origin + wait.until(), office: wait.last_office(), target }
+      :missed => Counted { at: (try target.due_at).minute(), office: try target.missed_by, target }
+      :closed | :running => none
     }
-  } else {
-    last_office = wait.turns[wait.turns.size - 1].1
-    calendar = if by_customer {
-      @state.customers.get(wait.customer)
-    } else {
-      @state.offices.get(last_office)
-    }
+  })
+}
 
-    due = look_ahead(calendar else panic("it's stored"), wait.until(), minutes - used.size)
-  }
+pub fn targets_for(office: Str, counted: [Counted], period: Period) -> OfficeTargets {
+  own = counted.filter(it => period.from <= it.at < period.until and it.office == office)
+  counts = ReplyKind.all.map(kind => Counts {
+    met: own.count(it => it.target.kind == kind and it.target.outcome is :met),
+    missed: own.count(it => it.target.kind == kind and it.target.outcome is :missed),
+  })
 
-  TargetJson {
-    kind: if wait.is_first { :first_reply } else { :next_reply },
-    clock: if by_customer { :customer } else { :office },
-    minutes,
-    used_minutes: used.size,
-    due_at: due.map(minute => Instant.start_of(origin + minute)),
-    outcome: match wait.ended_by {
-      _ if used.size > minutes => :missed
-      some(:reply) => :met
-      some(_) => :closed
-      none => :running
-    },
-    missed_by,
-  }
+  OfficeTargets { office, first_reply: counts[0], next_reply: counts[1] }
 }

@@ -1,6 +1,10 @@
+import random
 import ./instants { last_minute }
+import ./model { advice_among, now }
 import ./samples { all_time, history, never_open, nine_to_five, read_calendar, state_with }
+import ./staffing { Days, WholeHours }
 import ./ticket { Action, Ticket }
+import ./worlds { random_world }
 
 fn advice(state: State) -> List<Text> {
   Advice.of(state, all_time, samples.minute("2027-03-01T00:00:00Z")).by_office.map(it => {
@@ -93,4 +97,49 @@ test "no hour is suggested without an answered wait that ran into closed time" {
     history("apia", opened_at, [("2027-02-22T11:00:00+13:00", :closing)]),
     history("apia", opened_at, [("2027-02-22T11:00:00+13:00", :acknowledgment)]),
   ])).is_empty()
+}
+
+test "the opening hour agrees with trying every allowed hour at every office" (seed: u64) {
+  set_time_limit(120s)
+  world = random_world(seed)
+  tried = world.suggestions()
+  expect Advice.of(world.state, world.period(), now)
+    == advice_among(tried.filter(it => it.minutes_saved > 0))
+
+  var rng = random.new(seed)
+  for round in 0..20 {
+    days = List.filled_by(1 + rng.below(7), _ => Weekday.all[rng.below(7)])
+    first = rng.below(24)
+    last = first + 1 + rng.below(24 - first)
+    (has_days, has_hours) = (round % 3 != 0, round % 3 != 1)
+    staffing = Staffing {
+      days: if has_days { Days.read(days.map(day => day.name).join(",")) } else { none },
+      hours: if has_hours {
+        WholeHours.read("{first.zero_pad(2)}:00-{last.zero_pad(2)}:00")
+      } else {
+        none
+      },
+    }
+
+    expect Advice.of(world.state, world.period(), now, staffing)
+      == advice_among(tried.filter(it => {
+        (not has_days or days.has(it.weekday))
+          and (not has_hours or first <= it.hours.opens / 60 < last)
+      }))
+  }
+}
+
+test "a handoff that's handed straight back within its minute changes no advice" (seed: u64) {
+  world = random_world(seed)
+  var rng = random.new(seed), state = copy world.state
+  for staffing in [Staffing {}, Staffing { days: Days.read(Weekday.all[rng.below(7)].name) }] {
+    expected = Advice.of(world.state, world.period(), now, staffing)
+    for _ in 0..3 {
+      for number, story in world.stories {
+        state.tickets.put("{number}", worlds.ticket_of(worlds.with_round_trip(story, edit rng)))
+      }
+
+      expect Advice.of(state, world.period(), now, staffing) == expected
+    }
+  }
 }

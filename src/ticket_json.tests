@@ -1,42 +1,6 @@
 // Compares the view of a request with the model in model.tests, on random worlds.
-import ./model { ModelWait, World, now, origin }
+import ./model { now, origin, start_of }
 import ./worlds { random_world }
-
-fn start_of(minute: Int) -> Instant { Instant.start_of(origin + minute) }
-
-fn World.leg(self, office: Str, from: Int, until: Int) -> LegJson {
-  ticks = @offices[office][from..until]
-  LegJson {
-    office,
-    from: start_of(from),
-    until: start_of(until),
-    working_minutes: ticks.count(tick => tick.is_open),
-    closed_minutes: ticks.count(tick => not tick.is_open),
-  }
-}
-
-fn World.wait(self, wait: ModelWait) -> WaitJson {
-  legs = List.filled_by(wait.turns.size, turn => {
-    (arrived, office) = wait.turns[turn]
-    @leg(office, arrived, wait.turns.get(turn + 1)?.0 else wait.until())
-  })
-
-  WaitJson {
-    from: start_of(wait.from),
-    until: start_of(wait.until()),
-    ending: match wait.ended_by {
-      some(:reply) => :answered
-      some(_) => :closed_unanswered
-      none => :still_waiting
-    },
-    minutes: wait.holders.size,
-    office_working_minutes: legs.sum(leg => leg.working_minutes),
-    customer_working_minutes: @customers.get(wait.customer)
-      .map(ticks => { ticks[wait.from..wait.until()].count(tick => tick.is_open) }),
-    legs,
-    target: @target(wait),
-  }
-}
 
 test "a request's view agrees with living through it a minute at a time" (seed: u64) {
   world = random_world(seed)

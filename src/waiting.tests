@@ -1,33 +1,9 @@
 import tasks
 import ./instants { first_minute, last_minute }
-import ./model { Story, World, origin }
+import ./model { origin }
 import ./samples { history, minute, state_with }
 import ./totals { Totals }
 import ./worlds { random_world }
-
-// Lives through each story again, without the events from `until` on.
-fn World.waiting_at(self, until: Int) -> List<WaitingRow> {
-  var rows = List<WaitingRow>()
-  for number, story in @stories {
-    if story.opened >= until { continue }
-    life = model.live(Story { ..story, events: story.events.filter(post => post.minute < until) })
-    var wait = copy life.waits.first_where(it => it.ended_by is none) else continue
-    wait.holders.truncate(until - wait.from)
-    rows.push(WaitingRow {
-      request: "{number}",
-      customer: story.customer,
-      office: wait.turns[wait.turns.size - 1].1,
-      from: Instant.start_of(origin + wait.from),
-      minutes: wait.holders.size,
-      target: @target(wait),
-    })
-  }
-
-  // The sort is stable, so each of these settles the ties of the next.
-  rows.sort_by(row => row.from.micros)
-  rows.sort_by(row => row.target?.due_at?.micros else 0)
-  rows
-}
 
 test "the waiting list agrees with living through each request, and with the totals" (seed: u64) {
   set_time_limit(120s)
