@@ -1,16 +1,15 @@
-// The report of the opening hour that would help most.
+// The report of the opening hour that would help most. It chooses among the hours that
+// src/gains.stet has measured.
 import json { Json }
 import ./calendar { Calendar }
-import ./capacity { Capacity }
+import ./gains { Gain, WeekGains, measure_gains, no_gains }
 import ./ids { is_there_once_at_most }
 import ./instants { Minute }
 import ./local_time { Shift, WeekHour, Weekday, hours_per_week }
 import ./period { Period }
-import ./replay { Blocks, Job }
 import ./split { with_office }
 import ./staffing { Staffing }
 import ./state { State }
-import ./timeline { Wait }
 
 // `weekday` and `hours` are on the office's own clock, as a manager would add them to its calendar.
 pub data Suggestion {
@@ -21,37 +20,12 @@ pub data Suggestion {
   waits_shortened: Int,
 }
 
-// The rule for choosing between two hours, as NOTES.md gives it.
-spec fn Suggestion.beats(self, other: Suggestion) -> Bool {
-  if @minutes_saved != other.minutes_saved { return @minutes_saved > other.minutes_saved }
-  if @weekday != other.weekday { return Int(@weekday) < Int(other.weekday) }
-  if @hours.opens != other.hours.opens { return @hours.opens < other.hours.opens }
-  @office < other.office
-}
-
 // `by_office` has each office's best hour, with the most helpful first. An hour that saves nothing
 // is only listed if days or hours were given, and is never `best`.
 pub data Advice { best: Suggestion?, by_office: List<Suggestion> }
 Advice is Json { writes_null = true }
 
-data Gain { minutes_saved: Int = 0, waits_shortened: Int = 0 }
-
-spec fn Suggestion.has_figures_from(self, gains: [Gain; hours_per_week]) -> Bool {
-  gain = gains[Int(@weekday) * 24 + @hours.opens / 60]
-  @minutes_saved == gain.minutes_saved and @waits_shortened == gain.waits_shortened
-}
-
-// By office, and then by hour of the week.
-type Gains = Map<Text, [Gain; hours_per_week]>
-
-const no_gains = [Gain {}; hours_per_week]
-
-pub fn Advice.of(
-  state: State,
-  period: Period,
-  now: Minute,
-  staffing: Staffing = Staffing {},
-) -> Advice {
+pub fn Advice.of(state: State, period: Period, now: Minute, staffing: Staffing) -> Advice {
   claim every other in result.by_office {
     if result.best is some(best) { not other.beats(best) } else { other.minutes_saved <= 0 }
   }
@@ -81,18 +55,18 @@ pub fn Advice.of(
   claim every office: Text { result.by_office.count(it => it.office == office) <= 1 }
   claim every office: Text {
     if state.offices.row(office) is some(calendar) {
-      spec hours = measure_gains(state, period, now).get(office) else no_gains
-      needs_no_row(calendar, hours, staffing) or any advised in result.by_office {
-        advised.office == office and advised.saves_most(calendar, hours, staffing)
+      spec week_gains = measure_gains(state, period, now).get(office) else no_gains
+      needs_no_row(calendar, week_gains, staffing) or any advised in result.by_office {
+        advised.office == office and advised.saves_most(calendar, week_gains, staffing)
       }
     }
   }
 
-  gains = measure_gains(state, period, now)
+  measured = measure_gains(state, period, now)
   offices = state.offices.all().keys()
   var by_office = offices.filter_map(office => {
     with_office(state, office, calendar => {
-      best_hour(office, calendar, gains.get(office) else no_gains, staffing)
+      best_hour(office, calendar, measured.get(office) else no_gains, staffing)
     })
   })
 
@@ -110,9 +84,9 @@ pub fn Advice.of(
 
   prove every office in offices {
     if state.offices.row(office) is some(calendar) {
-      spec hours = gains.get(office) else no_gains
-      needs_no_row(calendar, hours, staffing) or any advised in by_office {
-        advised.office == office and advised.saves_most(calendar, hours, staffing)
+      spec week_gains = measured.get(office) else no_gains
+      needs_no_row(calendar, week_gains, staffing) or any advised in by_office {
+        advised.office == office and advised.saves_most(calendar, week_gains, staffing)
       }
     }
   }
@@ -120,6 +94,102 @@ pub fn Advice.of(
   by_office.sort_by(it => (-it.minutes_saved, Int(it.weekday), it.hours.opens, it.office[..]))
   best = if by_office.first() is some(first) and first.minutes_saved > 0 { first } else { none }
   Advice { best, by_office }
+}
+
+// This picks among the allowed hours that the office could add. Of those that help equally, it
+// picks the first in the week.
+fn best_hour(
+  office: Str,
+  calendar: Calendar,
+  week_gains: WeekGains,
+  staffing: Staffing,
+) -> Suggestion? {
+  claim if result is some(best) {
+    best.saves_most(calendar, week_gains, staffing)
+  } else {
+    needs_no_row(calendar, week_gains, staffing)
+  }
+
+  claim if result is some(best) {
+    best.office == office
+      and calendar.could_add(best.weekday, best.hours)
+      and staffing.covers(best.weekday, best.hours)
+  }
+
+  claim if result is some(best) {
+    (best.minutes_saved > 0 or staffing.days is not none or staffing.hours is not none)
+      and best.has_figures_from(week_gains)
+  }
+
+  claim if result is some(best) {
+    every earlier in 0..Int(best.weekday) * 24 + best.hours.opens / 60 {
+      if could_add_hour(calendar, staffing, earlier) {
+        week_gains[earlier].minutes_saved < best.minutes_saved
+      }
+    }
+  }
+
+  var best: Suggestion? = none
+  for hour, Gain { minutes_saved, waits_shortened } in week_gains {
+    invariant every seen in 0..hour {
+      if could_add_hour(calendar, staffing, seen) {
+        if best is some(leader) {
+          week_gains[seen].minutes_saved <= leader.minutes_saved
+        } else {
+          week_gains[seen].minutes_saved <= 0 and not staffing.is_given()
+        }
+      }
+    }
+
+    if minutes_saved <= 0 and not staffing.is_given() { continue }
+    if best is some(earlier) and minutes_saved <= earlier.minutes_saved { continue }
+    weekday = Weekday.all[hour / 24]
+    hours = Shift { opens: hour % 24 * 60, closes: (hour % 24 + 1) * 60 }
+    if staffing.allows(weekday, hours) and calendar.can_extend(weekday, hours) {
+      best = Suggestion { office, weekday, hours, minutes_saved, waits_shortened }
+    }
+  }
+
+  best
+}
+
+// The rule for choosing between two hours, as NOTES.md gives it.
+spec fn Suggestion.beats(self, other: Suggestion) -> Bool {
+  if @minutes_saved != other.minutes_saved { return @minutes_saved > other.minutes_saved }
+  if @weekday != other.weekday { return Int(@weekday) < Int(other.weekday) }
+  if @hours.opens != other.hours.opens { return @hours.opens < other.hours.opens }
+  @office < other.office
+}
+
+spec fn Suggestion.has_figures_from(self, week_gains: WeekGains) -> Bool {
+  gain = week_gains[Int(@weekday) * 24 + @hours.opens / 60]
+  @minutes_saved == gain.minutes_saved and @waits_shortened == gain.waits_shortened
+}
+
+spec fn could_add_hour(calendar: Calendar, staffing: Staffing, hour: WeekHour) -> Bool {
+  weekday = Weekday.all[hour / 24]
+  hours = Shift { opens: hour % 24 * 60, closes: hour % 24 * 60 + 60 }
+  staffing.covers(weekday, hours) and calendar.could_add(weekday, hours)
+}
+
+// Without either setting, only an hour that helps is worth a row. With one, any hour is.
+spec fn needs_no_row(calendar: Calendar, week_gains: WeekGains, staffing: Staffing) -> Bool {
+  every hour in 0..hours_per_week {
+    if could_add_hour(calendar, staffing, hour) {
+      week_gains[hour].minutes_saved <= 0 and staffing.days is none and staffing.hours is none
+    }
+  }
+}
+
+spec fn Suggestion.saves_most(
+  self,
+  calendar: Calendar,
+  week_gains: WeekGains,
+  staffing: Staffing,
+) -> Bool {
+  every hour in 0..hours_per_week {
+    if could_add_hour(calendar, staffing, hour) { week_gains[hour].minutes_saved <= @minutes_saved }
+  }
 }
 
 pub proof fn an_hour_saves_the_same_whatever_it_is_chosen_from(
@@ -135,133 +205,4 @@ pub proof fn an_hour_saves_the_same_whatever_it_is_chosen_from(
   require Advice.of(state, period, now, other).by_office.has(b)
   require a.office == b.office and a.weekday == b.weekday and a.hours == b.hours
   claim a.minutes_saved == b.minutes_saved and a.waits_shortened == b.waits_shortened
-}
-
-// This goes by the waits that were answered in the period. For the others, nobody knows how much
-// work a reply would have taken.
-fn measure_gains(state: State, period: Period, now: Minute) -> Gains {
-  var gains = Gains()
-  period.each_ticket(state, (_, ticket) => {
-    for wait in timeline.waits(ticket, now) {
-      if wait.ending is :answered and period.has(wait.until) { add_gains(edit gains, state, wait) }
-    }
-  })
-
-  gains
-}
-
-fn add_gains(edit gains: Gains, state: State, wait: Wait) {
-  jobs = replay.jobs_in(state, wait)
-  var blocks = Blocks()
-  for office, hours in hours_worth_trying(state, jobs) {
-    edit office_gains = gains.get_or_insert_by(office, () => no_gains)
-    for hour in hours {
-      saved = replay.minutes_saved(state, edit blocks, jobs, office, hour)
-      office_gains[hour].minutes_saved += saved
-      if saved > 0 { office_gains[hour].waits_shortened += 1 }
-    }
-  }
-}
-
-// An hour can only shorten a wait if, at that hour, the ticket lay in an office that was closed.
-fn hours_worth_trying(state: State, jobs: [Job]) -> Map<Text, Set<WeekHour>> {
-  var found = Map<Text, Set<WeekHour>>()
-  for job in jobs {
-    if job.work == job.until - job.from { continue }
-    edit hours = found.get_or_insert(job.office, Set())
-    capacity =
-      with_office(state, job.office, calendar => Capacity.of(calendar, job.from, job.until))
-    for hour, minutes in capacity.gained {
-      if minutes > 0 { hours.add(hour) }
-    }
-  }
-
-  found
-}
-
-spec fn could_add_hour(calendar: Calendar, staffing: Staffing, hour: WeekHour) -> Bool {
-  weekday = Weekday.all[hour / 24]
-  hours = Shift { opens: hour % 24 * 60, closes: hour % 24 * 60 + 60 }
-  staffing.covers(weekday, hours) and calendar.could_add(weekday, hours)
-}
-
-// Without either setting, only an hour that helps is worth a row. With one, any hour is.
-spec fn needs_no_row(
-  calendar: Calendar,
-  gains: [Gain; hours_per_week],
-  staffing: Staffing,
-) -> Bool {
-  every hour in 0..hours_per_week {
-    if could_add_hour(calendar, staffing, hour) {
-      gains[hour].minutes_saved <= 0 and staffing.days is none and staffing.hours is none
-    }
-  }
-}
-
-spec fn Suggestion.saves_most(
-  self,
-  calendar: Calendar,
-  gains: [Gain; hours_per_week],
-  staffing: Staffing,
-) -> Bool {
-  every hour in 0..hours_per_week {
-    if could_add_hour(calendar, staffing, hour) { gains[hour].minutes_saved <= @minutes_saved }
-  }
-}
-
-// This picks among the allowed hours that the office could add. Of those that help equally, it
-// picks the first in the week.
-fn best_hour(
-  office: Str,
-  calendar: Calendar,
-  gains: [Gain; hours_per_week],
-  staffing: Staffing,
-) -> Suggestion? {
-  claim if result is some(best) {
-    best.saves_most(calendar, gains, staffing)
-  } else {
-    needs_no_row(calendar, gains, staffing)
-  }
-
-  claim if result is some(best) {
-    best.office == office
-      and calendar.could_add(best.weekday, best.hours)
-      and staffing.covers(best.weekday, best.hours)
-  }
-
-  claim if result is some(best) {
-    (best.minutes_saved > 0 or staffing.days is not none or staffing.hours is not none)
-      and best.has_figures_from(gains)
-  }
-
-  claim if result is some(best) {
-    every earlier in 0..Int(best.weekday) * 24 + best.hours.opens / 60 {
-      if could_add_hour(calendar, staffing, earlier) {
-        gains[earlier].minutes_saved < best.minutes_saved
-      }
-    }
-  }
-
-  var best: Suggestion? = none
-  for hour, Gain { minutes_saved, waits_shortened } in gains {
-    invariant every seen in 0..hour {
-      if could_add_hour(calendar, staffing, seen) {
-        if best is some(leader) {
-          gains[seen].minutes_saved <= leader.minutes_saved
-        } else {
-          gains[seen].minutes_saved <= 0 and not staffing.is_given()
-        }
-      }
-    }
-
-    if minutes_saved <= 0 and not staffing.is_given() { continue }
-    if best is some(earlier) and minutes_saved <= earlier.minutes_saved { continue }
-    weekday = Weekday.all[hour / 24]
-    hours = Shift { opens: hour % 24 * 60, closes: (hour % 24 + 1) * 60 }
-    if staffing.allows(weekday, hours) and calendar.can_extend(weekday, hours) {
-      best = Suggestion { office, weekday, hours, minutes_saved, waits_shortened }
-    }
-  }
-
-  best
 }

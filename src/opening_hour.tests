@@ -1,13 +1,16 @@
 import random
 import ./instants { last_minute }
 import ./model { advice_among, now }
+import ./replay { Blocks }
 import ./samples { all_time, history, never_open, nine_to_five, read_calendar, state_with }
 import ./staffing { Days, WholeHours }
 import ./ticket { Action, Ticket }
+import ./timeline
 import ./worlds { random_world }
 
 fn advice(state: State) -> List<Text> {
-  Advice.of(state, all_time, samples.minute("2027-03-01T00:00:00Z")).by_office.map(it => {
+  after_every_event = samples.minute("2027-03-01T00:00:00Z")
+  Advice.of(state, all_time, after_every_event, Staffing {}).by_office.map(it => {
     "{it.office} {it.weekday.name} {it.hours}: {it.minutes_saved} in {it.waits_shortened}"
   })
 }
@@ -103,7 +106,7 @@ test "the opening hour agrees with trying every allowed hour at every office" (s
   set_time_limit(120s)
   world = random_world(seed)
   tried = world.suggestions()
-  expect Advice.of(world.state, world.period(), now)
+  expect Advice.of(world.state, world.period(), now, Staffing {})
     == advice_among(tried.filter(it => it.minutes_saved > 0))
 
   var rng = random.new(seed)

@@ -14,6 +14,8 @@ import ./timeline { Stretch, Wait }
 // A leg of a wait, with the working minutes that its office took.
 pub data Job { office: Str, from: Minute, until: Minute, work: Int }
 
+pub fn Job.office_was_open_throughout(self) -> Bool { @work == @until - @from }
+
 // An office that hands the wait on within the minute that it got it takes no turn, or a wrong
 // handoff that was undone at once would hold the replay up until that office opened.
 pub fn jobs_in(state: State, wait: Wait) -> List<Job> {

@@ -6,6 +6,7 @@ import ./model { now, origin }
 import ./opening_hour { Advice }
 import ./period { Period }
 import ./samples { all_time, state_with }
+import ./staffing { Staffing }
 import ./target_report { OfficeTargets, TargetReport }
 import ./ticket { Ticket }
 import ./totals { OfficeTotals, Totals }
@@ -17,7 +18,7 @@ test "no report takes long over a backlog of the longest waits" (seed: u64) {
   tasks.isolated(limits: tasks.Limits { cpu: :total(400ms) }, () => {
     _ = Totals.of(state, all_time, now)
     _ = ClosedHandoffs.of(state, all_time, skip: 0, limit: 1_000)
-    _ = Advice.of(state, all_time, now)
+    _ = Advice.of(state, all_time, now, Staffing {})
     _ = TargetReport.of(state, all_time, now)
   })
 }
@@ -33,7 +34,7 @@ test "a report on an early period needs no memory for the requests that came aft
   tasks.isolated(limits: tasks.Limits { memory: 1 << 20 }, () => {
     expect Totals.of(state, earlier, now).offices == offices.map(office => OfficeTotals { office })
     expect ClosedHandoffs.of(state, earlier, skip: 0, limit: 1).total == 0
-    expect Advice.of(state, earlier, now).best is none
+    expect Advice.of(state, earlier, now, Staffing {}).best is none
     expect TargetReport.of(state, earlier, now).offices
       == offices.map(office => OfficeTargets { office })
   })
