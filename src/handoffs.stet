@@ -3,6 +3,7 @@ import json { Json }
 import ./calendar { Calendar, Doors }
 import ./instants { Instant, Minute, last_minute }
 import ./local_time { Weekday, minutes_per_day }
+import ./paging { page_of }
 import ./period { Period, visit_ticket }
 import ./split { with_office }
 import ./state { State }
@@ -78,7 +79,7 @@ pub fn ClosedHandoffs.of(state: State, period: Period, skip: Size, limit: Size) 
 
   var found = find_all(state, period)
   found.sort_by(handoff => (handoff.at, handoff.request[..]))
-  page = found[min(skip, found.size)..].first_items(limit)
+  page = page_of(found, skip, limit)
   ClosedHandoffs { total: found.size, handoffs: page.map(handoff => describe(state, handoff)) }
 }
 

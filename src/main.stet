@@ -9,6 +9,7 @@ import server/http
 import server/saved_state
 import ./access { Callers, manager_role }
 import ./calendar_routes
+import ./http_limits { max_body }
 import ./report_routes
 import ./state { database }
 import ./target_routes
@@ -36,7 +37,7 @@ fn main() {
   host = settings.host("HOST") else "127.0.0.1"
   port = settings.port("PORT") else 8080
   callers = Callers.from_settings()
-  http_config = http.Config { max_body: 262_144, staff_role: manager_role }
+  http_config = http.Config { max_body, staff_role: manager_role }
 
   // A desk isn't limited in how much it posts, and an import may have a key for each post.
   store_options = saved_state.Options { max_idempotency_keys_per_caller: system.no_limit }

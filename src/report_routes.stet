@@ -1,20 +1,17 @@
 // The routes for managers' reports.
 import error
-import system
 import server/http { Request, Staff }
 import server/verbs { Verbs }
 import ./handoffs { ClosedHandoffs }
+import ./http_limits { whole_history }
 import ./instants { Instant, current_minute, first_minute, last_minute }
 import ./opening_hour { Advice }
+import ./paging { PageQuery }
 import ./period { Period }
 import ./staffing { Staffing }
 import ./state { database }
 import ./target_report { TargetReport }
 import ./totals { Totals }
-
-// For a read whose memory grows with the history. The library's fixed limit for one request would
-// refuse it however much the server had. STET_MEMORY still stops it before the server runs out.
-pub const whole_history = http.Options { memory: system.no_limit }
 
 pub fn add_routes(edit router: http.Router<Text>) {
   router.with(whole_history, reports => {
@@ -41,9 +38,6 @@ fn show_totals(_: Staff<Text>, request: Request, query: PeriodQuery) -> Totals {
   (period, now) = (query.period(), current_minute())
   database.read(request, state => Totals.of(state, period, now))
 }
-
-type PageSize = Int where 1 <= it <= 1_000
-pub data PageQuery is http.Query { skip: Size = 0, limit: PageSize = 100 }
 
 fn show_closed_handoffs(
   _: Staff<Text>,

@@ -3,9 +3,10 @@ import error
 import json { Json }
 import server/http { Request, Response, SignedIn }
 import server/verbs { Verbs }
+import ./http_limits { whole_history }
 import ./ids { Id }
 import ./instants { Instant, current_minute, last_minute }
-import ./report_routes { PageQuery, whole_history }
+import ./paging { PageQuery }
 import ./state { database, State }
 import ./ticket { Refusal, Ticket }
 import ./ticket_json { EventJson, TicketJson }

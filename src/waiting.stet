@@ -2,6 +2,7 @@
 import json { Json }
 import ./ids { is_there_once_at_most }
 import ./instants { Instant, Minute }
+import ./paging { page_of }
 import ./period { Period, visit_ticket }
 import ./promise { Promise, TargetJson }
 import ./standing { Standing, standing_in }
@@ -71,7 +72,7 @@ pub fn WaitingList.of(
 
   var places = find_all(state, office, until, now)
   places.sort_by(it => (it.due is not none, it.due else 0, it.from, it.request[..]))
-  page = places[min(skip, places.size)..].first_items(limit)
+  page = page_of(places, skip, limit)
   waiting = page.map(it => describe(state, it.request, until, now))
 
   // Sorting keeps each request's count, and taking a page can only lower it.
