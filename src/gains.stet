@@ -23,7 +23,7 @@ pub type GainsByOffice = Map<Text, WeekGains>
 // work a reply would have taken.
 pub fn measure_gains(state: State, period: Period, now: Minute) -> GainsByOffice {
   var gains = GainsByOffice()
-  period.each_ticket(state, (_, ticket) => {
+  period.each_ticket(state, ticket => {
     for wait in timeline.waits(ticket, now) {
       if wait.ending is :answered and period.has(wait.until) { add_gains(edit gains, state, wait) }
     }

@@ -9,7 +9,7 @@ import ./instants { Instant }
 import ./local_time { Shift, Weekday }
 import ./opening_hour { Advice, Suggestion }
 import ./period { Period }
-import ./promise { ReplyKind, TargetJson }
+import ./promise { PromiseJson, ReplyKind }
 import ./state { State }
 import ./target_report { Counts, OfficeTargets }
 import ./ticket { Action }
@@ -98,12 +98,12 @@ pub data Post { minute: Int, second: Int, action: Action }
 // The events are in the order that they were posted.
 pub data Story { customer: Text, office: Text, opened: Int, events: List<Post> }
 
-// `holders` has the office that held it in each of its minutes, and `turns` has each office that it
+// `holders` has the office that held it in each of its minutes, and `legs` has each office that it
 // went to, with the minute that it arrived.
 pub data ModelWait {
   customer: Text,
   from: Int,
-  turns: List<(Int, Text)>,
+  legs: List<(Int, Text)>,
   holders: List<Text> = [],
   ended_by: Action? = none,
   is_first: Bool = true,  // whether no earlier wait was answered
@@ -111,7 +111,7 @@ pub data ModelWait {
 
 pub fn ModelWait.until(self) -> Int { @from + @holders.size }
 
-fn ModelWait.last_office(self) -> Str { @turns[@turns.size - 1].1 }
+fn ModelWait.last_office(self) -> Str { @legs[@legs.size - 1].1 }
 
 pub data ModelHandoff { minute: Int, from: Text, to: Text, customer_waiting: Bool }
 
@@ -123,7 +123,7 @@ pub data Life {
 }
 
 fn Story.wait_from(self, minute: Int, office: Str) -> ModelWait {
-  ModelWait { customer: @customer, from: minute, turns: [(minute, office)] }
+  ModelWait { customer: @customer, from: minute, legs: [(minute, office)] }
 }
 
 // A reply that finds its request closed, by a closing at that very instant, counts as if it had
@@ -158,7 +158,7 @@ pub fn live(story: Story) -> Life {
         life.handoffs.push(ModelHandoff { minute, from: office, to, customer_waiting })
         office = to
         last_change = minute
-        if edit current is some(wait) { wait.turns.push((minute, to)) }
+        if edit current is some(wait) { wait.legs.push((minute, to)) }
       }
 
       if action is :reply | :closing and current.take() is some(wait) {
@@ -224,9 +224,9 @@ fn World.leg(self, office: Str, from: Int, until: Int) -> LegJson {
 }
 
 pub fn World.wait(self, wait: ModelWait) -> WaitJson {
-  legs = List.filled_by(wait.turns.size, turn => {
-    (arrived, office) = wait.turns[turn]
-    @leg(office, arrived, wait.turns.get(turn + 1)?.0 else wait.until())
+  legs = List.filled_by(wait.legs.size, index => {
+    (arrived, office) = wait.legs[index]
+    @leg(office, arrived, wait.legs.get(index + 1)?.0 else wait.until())
   })
 
   WaitJson {
@@ -247,7 +247,7 @@ pub fn World.wait(self, wait: ModelWait) -> WaitJson {
 }
 
 // Goes through a wait a minute at a time, and then on for 366 days at its last office.
-fn World.target(self, wait: ModelWait) -> TargetJson? {
+fn World.target(self, wait: ModelWait) -> PromiseJson? {
   next_minute = (origin + wait.from + 1) * 60_000_000
   entry = try @state.targets.filter(it => it.from.micros < next_minute).last()
   minutes = if wait.is_first { entry.first_reply } else { entry.next_reply }
@@ -264,7 +264,7 @@ fn World.target(self, wait: ModelWait) -> TargetJson? {
 
   var missed_by: Text? = none, most = 0
   if used.size > minutes {
-    for (_, office) in wait.turns {
+    for (_, office) in wait.legs {
       held = used[..minutes].count(holder => holder == office)
       if held > most { (missed_by, most) = (office, held) }
     }
@@ -278,7 +278,7 @@ fn World.target(self, wait: ModelWait) -> TargetJson? {
     due = look_ahead(calendar else panic("it's stored"), wait.until(), minutes - used.size)
   }
 
-  TargetJson {
+  PromiseJson {
     kind: if wait.is_first { :first_reply } else { :next_reply },
     clock: if by_customer { :customer } else { :office },
     minutes,
@@ -406,8 +406,8 @@ pub fn answered_with(
   hour: Int,
 ) -> Int {
   var minute = wait.from
-  for turn, (arrived, holder) in wait.turns {
-    handed_on = wait.turns.get(turn + 1)?.0
+  for index, (arrived, holder) in wait.legs {
+    handed_on = wait.legs.get(index + 1)?.0
     if handed_on == arrived { continue }
     left = handed_on else wait.until()
     (calendar, has_extra) = (offices[holder], holder == office)
@@ -459,7 +459,7 @@ pub fn advice_among(hours: [Suggestion]) -> Advice {
 // The targets report.
 
 // The minute that a wait counts in, the office that it counts for, and its target.
-pub data Counted { at: Int, office: Text, target: TargetJson }
+pub data Counted { at: Int, office: Text, target: PromiseJson }
 
 pub fn World.counted_waits(self) -> List<Counted> {
   @waits().filter_map(wait => {

@@ -70,8 +70,8 @@ fn Period.ids_in_index(self, state: State) -> List<Text> {
 }
 
 // Visits each ticket whose life reaches into this period.
-pub fn Period.each_ticket(self, state: State, visit: fn(Str, Ticket)) {
-  for id in @ticket_ids(state) { visit_ticket(state, id, ticket => visit(id, ticket)) }
+pub fn Period.each_ticket(self, state: State, visit: fn(Ticket)) {
+  for id in @ticket_ids(state) { visit_ticket(state, id, visit) }
 }
 
 // Visits one of `ticket_ids`.

@@ -200,7 +200,7 @@ pub fn Promise.blame(self, state: State, wait: Wait, due: Minute) -> Text {
 pub type Outcome = met | missed | closed | running
 
 // A wait's target as the API shows it.
-pub data TargetJson {
+pub data PromiseJson {
   kind: ReplyKind,
   clock: TargetClock,
   minutes: Int,
@@ -210,17 +210,17 @@ pub data TargetJson {
   missed_by: Text?,
 }
 
-TargetJson is Json { writes_null = true }
+PromiseJson is Json { writes_null = true }
 
 // It's missed exactly when the wait lasts past its due minute, which is when it has used too many.
-pub spec fn TargetJson.is_fair(self, until: Int) -> Bool {
+pub spec fn PromiseJson.is_fair(self, until: Int) -> Bool {
   is_missed = @outcome is :missed
   is_missed == (@due_at is some(due) and due.minute() < until)
     and is_missed == (@used_minutes > @minutes)
     and is_missed == (@missed_by is not none)
 }
 
-spec fn TargetJson.is_true_of(self, state: State, promise: Promise, wait: Wait) -> Bool {
+spec fn PromiseJson.is_true_of(self, state: State, promise: Promise, wait: Wait) -> Bool {
   horizon = min(wait.until + 366 * 1440, last_minute)
   @used_minutes == promise.used_before(state, wait, wait.until)
     and if @due_at is some(due) {
@@ -232,7 +232,7 @@ spec fn TargetJson.is_true_of(self, state: State, promise: Promise, wait: Wait) 
     }
 }
 
-pub fn TargetJson.of(state: State, customer: Str, wait: Wait) -> TargetJson? {
+pub fn PromiseJson.of(state: State, customer: Str, wait: Wait) -> PromiseJson? {
   proved require wait.is_whole()
   claim (result is none) == every entry in state.targets { wait.from < entry.from.minute() }
   claim if result is some(shown) { shown.is_fair(wait.until) }
@@ -250,7 +250,7 @@ pub fn TargetJson.of(state: State, customer: Str, wait: Wait) -> TargetJson? {
     none
   }
 
-  TargetJson {
+  PromiseJson {
     kind: promise.kind,
     clock: promise.clock,
     minutes: promise.minutes,

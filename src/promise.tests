@@ -4,11 +4,11 @@ import ./ticket { Action, Ticket }
 
 // The target of each of its waits. The only entry applies from `from`, and allows an hour for a
 // first reply and two for the next, on the office's clock.
-fn targets_of(ticket: Ticket, from: Str = "2027-01-01T00:00:00Z") -> List<TargetJson?> {
+fn targets_of(ticket: Ticket, from: Str = "2027-01-01T00:00:00Z") -> List<PromiseJson?> {
   var state = state_with([ticket])
   state.targets = [Target { from: instant(from), clock: :office, first_reply: 60, next_reply: 120 }]
   now = samples.minute("2027-03-01T00:00:00Z")
-  timeline.waits(ticket, now).map(wait => TargetJson.of(state, ticket.customer, wait))
+  timeline.waits(ticket, now).map(wait => PromiseJson.of(state, ticket.customer, wait))
 }
 
 // This is on Tuesday in Apia and Auckland, and on Monday in Pago Pago, at the same time of day.

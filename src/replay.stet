@@ -11,7 +11,7 @@ import ./split { split_by_office, with_office }
 import ./state { State }
 import ./timeline { Stretch, Wait }
 
-// A leg of a wait, with the working minutes that its office took.
+// An office's turn in the replay: a leg of the wait, with the working minutes that the office took.
 pub data Job { office: Str, from: Minute, until: Minute, work: Int }
 
 pub fn Job.office_was_open_throughout(self) -> Bool { @work == @until - @from }

@@ -29,7 +29,7 @@ test "a wait of several blocks is replayed as the model does it, a minute at a t
   wait = ModelWait {
     customer: "sina",
     from: 0,
-    turns: legs.map(leg => (leg.from - opened, leg.standing.office)),
+    legs: legs.map(leg => (leg.from - opened, leg.standing.office)),
     holders: legs.flat_map(leg => List.filled(leg.until - leg.from, leg.standing.office)),
   }
 

@@ -18,7 +18,7 @@ pub fn add_routes(edit router: http.Router<Text>) {
     reports.read("GET /reports/totals", show_totals)
     reports.read("GET /reports/closed-handoffs", show_closed_handoffs)
     reports.read("GET /reports/opening-hour", show_opening_hour)
-    reports.read("GET /reports/targets", show_targets)
+    reports.read("GET /reports/targets", show_target_report)
   })
 }
 
@@ -59,7 +59,7 @@ fn show_opening_hour(
   database.read(request, state => Advice.of(state, period, now, staffing))
 }
 
-fn show_targets(_: Staff<Text>, request: Request, query: PeriodQuery) -> TargetReport {
+fn show_target_report(_: Staff<Text>, request: Request, query: PeriodQuery) -> TargetReport {
   (period, now) = (query.period(), current_minute())
   database.read(request, state => TargetReport.of(state, period, now))
 }

@@ -58,7 +58,7 @@ fn OfficeTargets.add(edit self, score: Score) {
 
 pub fn TargetReport.of(state: State, period: Period, now: Minute) -> TargetReport {
   var offices = Map.of(state.offices.all().keys(), id => (id, OfficeTargets { office: id }))
-  period.each_ticket(state, (_, ticket) => add_ticket(edit offices, state, period, ticket, now))
+  period.each_ticket(state, ticket => add_ticket(edit offices, state, period, ticket, now))
   TargetReport { offices: offices.values() }
 }
 

@@ -3,7 +3,7 @@ import error
 import json { Json }
 import ./ids { Id }
 import ./instants { Instant, Minute, last_minute }
-import ./promise { TargetJson }
+import ./promise { PromiseJson }
 import ./split { customer_working_minutes, is_customers_count, split_by_office }
 import ./standing { Standing, Status, life_end, standing_in }
 import ./state { State }
@@ -59,7 +59,7 @@ fn StatusJson.of(status: Status) -> StatusJson {
   }
 }
 
-// One office's turn in a wait.
+// The part of a wait from when an office got it until that office handed it on, or the wait ended.
 pub data LegJson {
   office: Text,
   from: Instant,
@@ -102,7 +102,7 @@ pub data WaitJson {
   office_working_minutes: Int,
   customer_working_minutes: Int?,
   legs: List<LegJson>,
-  target: TargetJson?,
+  target: PromiseJson?,
 }
 
 WaitJson is Json { writes_null = true }
@@ -139,7 +139,7 @@ fn WaitJson.of(state: State, customer: Str, wait: Wait) -> WaitJson {
     office_working_minutes: legs.sum(leg => leg.working_minutes),
     customer_working_minutes: customer_working_minutes(state, customer, wait.from, wait.until),
     legs,
-    target: TargetJson.of(state, customer, wait),
+    target: PromiseJson.of(state, customer, wait),
   }
 }
 

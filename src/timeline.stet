@@ -156,7 +156,8 @@ pub spec fn waited_in(stretch: Stretch) -> Int {
 
 pub type Ending = answered | closed_unanswered | still_waiting
 
-// A customer's wait for a reply. It has a leg for each turn that an office held it.
+// A customer's wait for a reply. Its first leg is with the office that held it as it began, and
+// each handoff to another office starts a new one, even if that lasts no minutes.
 pub data Wait {
   from: Minute,
   until: Minute,

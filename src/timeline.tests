@@ -68,6 +68,6 @@ test "crowded events give the model's waits, whatever order they're posted in" (
       (wait.legs.map(leg => (leg.from - origin, leg.standing.office)), wait.legs.last()?.ended_by)
     })
 
-    expect found == model.live(story).waits.map(wait => (wait.turns, wait.ended_by))
+    expect found == model.live(story).waits.map(wait => (wait.legs, wait.ended_by))
   }
 }

@@ -4,7 +4,7 @@ import ./ids { is_there_once_at_most }
 import ./instants { Instant, Minute }
 import ./paging { page_of }
 import ./period { Period, visit_ticket }
-import ./promise { Promise, TargetJson }
+import ./promise { Promise, PromiseJson }
 import ./standing { Standing, standing_in }
 import ./state { State }
 import ./ticket { Ticket }
@@ -16,7 +16,7 @@ pub data WaitingRow {
   office: Text,
   from: Instant,
   minutes: Int,
-  target: TargetJson?,
+  target: PromiseJson?,
 }
 
 WaitingRow is Json { writes_null = true }
@@ -100,9 +100,11 @@ fn find_all(state: State, office: Str?, until: Minute, now: Minute) -> List<Plac
 
   claim result.size == state.tickets.entries().count(row => was_waiting(row.1, office, until))
 
-  var places = List<Place>()
+  // A period has each ticket that was opened before its end, and not closed for good before its
+  // start. So this empty one has those that were alive as `until` began, and only they can wait.
   period = Period { from: until, until }
   ids = period.ticket_ids(state)
+  var places = List<Place>()
   for seen, id in ids {
     invariant places.map(it => it.request)
       == ids[..seen].filter(it => is_listed(state, it, office, until))
@@ -195,6 +197,6 @@ fn describe(state: State, request: Text, until: Minute, now: Minute) -> WaitingR
     office: wait.last_office(),
     from: Instant.start_of(wait.from),
     minutes: wait.until - wait.from,
-    target: TargetJson.of(state, ticket.customer, wait),
+    target: PromiseJson.of(state, ticket.customer, wait),
   }
 }

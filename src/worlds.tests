@@ -162,7 +162,7 @@ fn random_story(edit rng: random.Rng) -> Story {
 }
 
 // Hands the request to any office and straight back, at the start, the end or the middle of one of
-// its waits or turns. A story's own events are at second 0 or 59, so none comes between the two.
+// its waits or legs. A story's own events are at second 0 or 59, so none comes between the two.
 pub fn with_round_trip(story: Story, edit rng: random.Rng) -> Story {
   minutes = [story.opened] + story.events.map(post => post.minute)
   minute = max(story.opened, minutes[rng.below(minutes.size)] - rng.below(2) * rng.below(600))

@@ -89,7 +89,7 @@ fn answer_a_backlog(api: web.Client) {
   }
 }
 
-// The longest history uses 240 minutes a day, so it's due on the day that Pago Pago's 139th turn
+// The longest history uses 240 minutes a day, so it's due on the day that Pago Pago's 139th leg
 // begins. Apia and Auckland have each had 139 whole days by then, and Apia had the first.
 fn check_its_target(api: web.Client) {
   request = json.parse(api.get("/requests/1").body)
