@@ -1,5 +1,6 @@
-// Starts the built server for a script, and calls it.
+// Starts and stops the built server for a script, and calls it.
 import exec
+import json
 import settings
 import web
 
@@ -21,12 +22,39 @@ pub fn start(memory: Str? = none) -> exec.Child {
   server
 }
 
+pub fn stop(take server: exec.Child) {
+  if exec.stop(server, :term, 10s) is not :exited(0) { panic("the server didn't stop cleanly") }
+}
+
+pub fn kill_and_restart(take server: exec.Child) -> exec.Child {
+  _ = exec.stop(server, :kill, 0s)
+  start()
+}
+
 pub fn client(token: Str) -> web.Client {
   url = settings.url("URL") else panic("URL isn't set")
   web.Client { site: web.site(url), auth: web.bearer_from_secret(token, url) }
 }
 
-// Fails unless the server answers with a 2xx.
-pub fn send(api: web.Client, method: Str, path: Url, body: Str) {
-  _ = api.request(path, web.Request { method, body: :bytes("application/json", body) })
+// Returns the body of the answer, which has to have this status. `key` is a retry key.
+pub fn send(
+  api: web.Client,
+  method: Str,
+  path: Url,
+  body: Str,
+  status: Int = 201,
+  key: Str? = none,
+) -> List<u8> {
+  var headers = List<(Str, Str)>()
+  if key is some(value) { headers.push(("idempotency-key", value)) }
+  call = web.Request { method, headers, body: :bytes("application/json", body) }
+  :response(reply) = api.send(path, call) else panic("the server didn't answer")
+  if reply.status != status { panic("a call got {reply.status}, and not {status}") }
+  reply.body
+}
+
+// Opens a request of Sina's in Apia, and returns the body of the answer.
+pub fn open_request(api: web.Client, id: Str, at: Str, key: Str? = none) -> List<u8> {
+  opening = json.object().put("id", id).put("customer", "sina").put("office", "apia").put("at", at)
+  send(api, "POST", "/requests", opening.finish(), key: key)
 }

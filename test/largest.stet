@@ -1,11 +1,10 @@
 // Sends the built server the largest calendars, targets and history that it allows, kills it, and
 // asks the restarted server for each report. Then it adds a backlog of the longest waits, and
 // checks that no more is accepted, and that the most offices can be compared.
-import exec
 import json
 import time
 import web
-import ./built_server { client, manager_token, send, start }
+import ./built_server { client, kill_and_restart, manager_token, open_request, send, start, stop }
 
 const office_ids: List<Text> = ["apia", "auckland", "pago-pago"]
 
@@ -52,10 +51,16 @@ fn largest_targets() -> Text {
   "\{\"targets\":{entries}}"
 }
 
+fn put_calendars_and_targets(api: web.Client) {
+  calendar = largest_calendar()
+  for office in office_ids { _ = send(api, "PUT", "/offices/{office}", calendar) }
+  _ = send(api, "PUT", "/customers/sina", calendar)
+  _ = send(api, "PUT", "/targets", largest_targets(), status: 200)
+}
+
 // A request that changes hands each day, at an hour when every office is closed.
 fn post_longest_history(api: web.Client) {
-  opening = json.object().put("id", "1").put("customer", "sina").put("office", "apia")
-  send(api, "POST", "/requests", opening.put("at", days_in(0) + 1h).finish())
+  _ = open_request(api, "1", "{days_in(0) + 1h}")
   for number in 1..=1_100 {
     var event = json.object().put("at", days_in(number) + 1h)
     event = match number {
@@ -64,29 +69,38 @@ fn post_longest_history(api: web.Client) {
       else => event.put("kind", "handoff").put("to", office_ids[number % 3])
     }
 
-    send(api, "POST", "/requests/1/events", event.finish())
+    _ = send(api, "POST", "/requests/1/events", event.finish())
   }
 }
 
-// Requests from the earliest time that's allowed, which were all answered in 2026.
-fn answer_a_backlog(api: web.Client) {
-  var saved_by_one = 0
-  for number in 1..=40 {
-    opening = json.object().put("id", "old-{number}").put("customer", "sina").put("office", "apia")
-    send(api, "POST", "/requests", opening.put("at", "2000-01-01T00:00:00Z").finish())
-    send(
-      api,
-      "POST",
-      "/requests/old-{number}/events",
-      `{"kind":"reply","at":"2026-12-01T00:00:00Z"}`,
-    )
-    if number is not 1 | 40 { continue }
-
-    advice = json.parse(api.get("/reports/opening-hour?from=2026-12-01T00:00:00Z").body)
-    saved = advice.at("best").at("minutes_saved").int(min: 1)
-    if number == 1 { saved_by_one = saved }
-    if saved != number * saved_by_one { panic("the backlog's waits weren't all replayed") }
+fn check_its_wait(api: web.Client) {
+  request = json.parse(api.get("/requests/1").body)
+  wait = request.at("waits").item(0)
+  if wait.at("minutes").int() != 1_099 * 1440 { panic("the wait is wrong") }
+  if wait.at("customer_working_minutes").int() != 1_099 * 240 {
+    panic("the customer's time is wrong")
   }
+}
+
+fn check_its_totals(api: web.Client) {
+  totals = json.parse(api.get("/reports/totals").body)
+  for office in totals.at("offices").items() {
+    days = if office.at("office").text() == "apia" { 367 } else { 366 }
+    if office.at("held").at("working_minutes").int() != days * 240 { panic("a total is wrong") }
+  }
+}
+
+fn check_its_handoffs(api: web.Client) {
+  handoffs = json.parse(api.get("/reports/closed-handoffs?limit=1000").body)
+  if handoffs.at("total").int() != 1_098 { panic("a handoff is missing") }
+  if handoffs.at("handoffs").items().count() != 1_000 { panic("the largest page is short") }
+  first_page = json.parse(api.get("/reports/closed-handoffs").body)
+  if first_page.at("handoffs").items().count() != 100 { panic("the usual page isn't 100") }
+}
+
+fn check_its_advice(api: web.Client) {
+  advice = json.parse(api.get("/reports/opening-hour").body)
+  if advice.at("best").at("minutes_saved").int() <= 0 { panic("no hour was suggested") }
 }
 
 // The longest history uses 240 minutes a day, so it's due on the day that Pago Pago's 139th leg
@@ -109,12 +123,25 @@ fn check_its_target(api: web.Client) {
   }
 }
 
+// Requests from the earliest time that's allowed, which were all answered in 2026.
+fn answer_a_backlog(api: web.Client) {
+  var saved_by_one = 0
+  for number in 1..=40 {
+    _ = open_request(api, "old-{number}", "2000-01-01T00:00:00Z")
+    reply = `{"kind":"reply","at":"2026-12-01T00:00:00Z"}`
+    _ = send(api, "POST", "/requests/old-{number}/events", reply)
+    if number is not 1 | 40 { continue }
+
+    advice = json.parse(api.get("/reports/opening-hour?from=2026-12-01T00:00:00Z").body)
+    saved = advice.at("best").at("minutes_saved").int(min: 1)
+    if number == 1 { saved_by_one = saved }
+    if saved != number * saved_by_one { panic("the backlog's waits weren't all replayed") }
+  }
+}
+
 // More than the largest page of requests, which have been waiting for a day.
 fn list_a_crowd(api: web.Client) {
-  for number in 0..1_001 {
-    opening = json.object().put("id", "new-{number}").put("customer", "sina").put("office", "apia")
-    send(api, "POST", "/requests", opening.put("at", Clock.now() - day).finish())
-  }
+  for number in 0..1_001 { _ = open_request(api, "new-{number}", "{Clock.now() - day}") }
 
   listed = json.parse(api.get("/waiting?limit=1000").body)
   if listed.at("total").int() != 1_001 { panic("a waiting request is missing") }
@@ -123,21 +150,19 @@ fn list_a_crowd(api: web.Client) {
   if first_page.at("waiting").items().count() != 100 { panic("the usual page isn't 100") }
 }
 
-// Sends a request that has to be refused with 409, for a reason that has these words.
-fn expect_conflict(api: web.Client, method: Str, path: Url, body: Str, words: Str) {
-  sent = api.send(path, web.Request { method, body: :bytes("application/json", body) })
-  :response(reply) = sent else panic("the server didn't answer")
-  if reply.status != 409 or not reply.body.contains(words) { panic("a limit wasn't kept") }
-}
-
 fn go_past_the_limits(api: web.Client) {
   closing = json.object().put("kind", "closing").put("at", days_in(1_101)).finish()
-  expect_conflict(api, "POST", "/requests/1/events", closing, "too_many_events")
+  if not send(api, "POST", "/requests/1/events", closing, status: 409).contains("too_many_events") {
+    panic("an event was refused for the wrong reason")
+  }
 
   never_open = `{"utc_offset":"+00:00","hours":{}}`
-  for number in office_ids.size..1_000 { send(api, "PUT", "/offices/{number}", never_open) }
-  expect_conflict(api, "PUT", "/offices/suva", never_open, "too many offices")
-  send(api, "PUT", "/offices/999", `{"utc_offset":"+01:00","hours":{}}`)
+  for number in office_ids.size..1_000 { _ = send(api, "PUT", "/offices/{number}", never_open) }
+  if not send(api, "PUT", "/offices/suva", never_open, status: 409).contains("too many offices") {
+    panic("an office was refused for the wrong reason")
+  }
+
+  _ = send(api, "PUT", "/offices/999", `{"utc_offset":"+01:00","hours":{}}`, status: 200)
 }
 
 // The other 997 offices are retired at first. Then they work all but the week's last minute, which
@@ -153,7 +178,9 @@ fn compare_every_office(api: web.Client) {
     name => "\"{name}\":{if name == "sunday" { all_day.replace("24:00", "23:59") } else { all_day }}"
   )
   calendar = "\{\"utc_offset\":\"+00:00\",\"hours\":\{{days.join(",")}}}"
-  for number in office_ids.size..1_000 { send(api, "PUT", "/offices/{number}", calendar) }
+  for number in office_ids.size..1_000 {
+    _ = send(api, "PUT", "/offices/{number}", calendar, status: 200)
+  }
 
   advice = json.parse(api.get(path).body)
   if advice.at("best").json() != usual { panic("allowing every hour changed the best") }
@@ -167,41 +194,19 @@ fn compare_every_office(api: web.Client) {
 fn main() {
   api = client(manager_token)
   var server = start()
-  calendar = largest_calendar()
-  for office in office_ids { send(api, "PUT", "/offices/{office}", calendar) }
-  send(api, "PUT", "/customers/sina", calendar)
-  send(api, "PUT", "/targets", largest_targets())
+  put_calendars_and_targets(api)
   post_longest_history(api)
+  server = kill_and_restart(server)
 
-  _ = exec.stop(server, :kill, 0s)
-  server = start()
-
-  request = json.parse(api.get("/requests/1").body)
-  wait = request.at("waits").item(0)
-  if wait.at("minutes").int() != 1_099 * 1440 { panic("the wait is wrong") }
-  if wait.at("customer_working_minutes").int() != 1_099 * 240 {
-    panic("the customer's time is wrong")
-  }
-
-  totals = json.parse(api.get("/reports/totals").body)
-  for office in totals.at("offices").items() {
-    days = if office.at("office").text() == "apia" { 367 } else { 366 }
-    if office.at("held").at("working_minutes").int() != days * 240 { panic("a total is wrong") }
-  }
-
-  handoffs = json.parse(api.get("/reports/closed-handoffs?limit=1000").body)
-  if handoffs.at("total").int() != 1_098 { panic("a handoff is missing") }
-  if handoffs.at("handoffs").items().count() != 1_000 { panic("the largest page is short") }
-  first_page = json.parse(api.get("/reports/closed-handoffs").body)
-  if first_page.at("handoffs").items().count() != 100 { panic("the usual page isn't 100") }
-
-  advice = json.parse(api.get("/reports/opening-hour").body)
-  if advice.at("best").at("minutes_saved").int() <= 0 { panic("no hour was suggested") }
-
+  check_its_wait(api)
+  check_its_totals(api)
+  check_its_handoffs(api)
+  check_its_advice(api)
   check_its_target(api)
+
   answer_a_backlog(api)
   list_a_crowd(api)
   go_past_the_limits(api)
   compare_every_office(api)
-  if exec.stop(server, :term, 10s) is not :exited(0) { panic("the server didn't stop cleanly") }
+  stop(server)
 }

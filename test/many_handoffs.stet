@@ -1,8 +1,7 @@
 // Asks for the first and the last of 1,400,000 closed handoffs, on 200,000 requests.
-import exec
 import json
 import ../src/ticket { Event, Ticket }
-import ./built_server { client, manager_token, start }
+import ./built_server { client, manager_token, start, stop }
 import ./saved_history { id, instant, save_copies }
 
 const requests = 200_000
@@ -32,5 +31,5 @@ fn main() {
     }
   }
 
-  if exec.stop(server, :term, 10s) is not :exited(0) { panic("the server didn't stop cleanly") }
+  stop(server)
 }

@@ -1,14 +1,16 @@
 // README.md says that a report or the waiting list is refused when memory is nearly full, and that
 // a higher STET_MEMORY cures that. This tries each on a history whose ids alone take 320 MB.
 // They're longer than the API allows, so that 40,000 requests stand in for millions.
-import exec
 import json
 import web
 import ../src/ticket { Event, Ticket }
-import ./built_server { client, manager_token, send, start }
+import ./built_server { client, manager_token, send, start, stop }
 import ./saved_history { instant, save_copies }
 
 const requests = 40_000
+
+// The first reply to each request is just in time.
+const targets = `{"targets":[{"from":"2026-11-01T00:00:00Z","clock":"office","first_reply":105,"next_reply":240}]}`
 
 // Each has a figure that counts every request once.
 const reads: List<(Url, List<Text>)> = [
@@ -41,19 +43,14 @@ fn main() {
   }
 
   _ = api.get("/healthz")
-  if exec.stop(server, :term, 10s) is not :exited(0) { panic("the server didn't stop cleanly") }
+  stop(server)
 
   server = start(memory: "16G")
-  send(
-    api,
-    "PUT",
-    "/targets",
-    `{"targets":[{"from":"2026-11-01T00:00:00Z","clock":"office","first_reply":105,"next_reply":240}]}`,
-  )
+  _ = send(api, "PUT", "/targets", targets, status: 200)
   for (path, field) in reads {
     answer = json.parse(api.get(path).body)
     if figure(answer.root(), field) != requests { panic("a request is missing") }
   }
 
-  if exec.stop(server, :term, 10s) is not :exited(0) { panic("the server didn't stop cleanly") }
+  stop(server)
 }

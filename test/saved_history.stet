@@ -1,12 +1,11 @@
 // Saves a large history straight to the built server's folder, which is far quicker than posting
 // it.
-import exec
 import server/rules
 import server/saved_state
 import ../src/instants { Instant }
 import ../src/state { database }
 import ../src/ticket { Ticket }
-import ./built_server { client, manager_token, send, start }
+import ./built_server { client, manager_token, send, start, stop }
 
 pub fn instant(text: Str) -> Instant { Instant.read(text) else panic("not a time") }
 
@@ -18,10 +17,10 @@ pub fn save_copies(ticket: Ticket, count: Int, id_size: Size) {
   hours = days.map(day => "\"{day}\":[\"09:00-17:00\"]").join(",")
   for (office, offset) in [("apia", "+13:00"), ("pago-pago", "-11:00")] {
     calendar = "\{\"utc_offset\":\"{offset}\",\"hours\":\{{hours}}}"
-    send(client(manager_token), "PUT", "/offices/{office}", calendar)
+    _ = send(client(manager_token), "PUT", "/offices/{office}", calendar)
   }
 
-  if exec.stop(server, :term, 10s) is not :exited(0) { panic("the server didn't stop cleanly") }
+  stop(server)
   with saved_state.Store = database.open() {
     for first in 0..count by 1_000 {
       database.change(rules.no_caller(), (state, _) => {
