@@ -1,5 +1,9 @@
 // Saves a large history straight to the built server's folder, which is far quicker than posting
 // it.
+//
+// A script that uses this opens the store, so saved/ lists it beside the server, and `stet check`
+// warns of unrecorded schemas until `stet accept test/NAME.stet` has added a new one. Nothing
+// depends on that but the warning, since a script's data is thrown away.
 import server/rules
 import server/saved_state
 import ../src/instants { Instant }
